@@ -1,0 +1,15 @@
+# Notes
+
+## Open questions about the spec
+- **Can a marking point somewhere, as an arrow or a screw thread does?** Taken as no. A marking goes with its face, and its value never changes, even in a mirror.
+- **When are two placements the same?** Taken as when they leave the same labels and markings in the same places. So a symmetry of the moving shape adds no placement, but the six sides of a fixed plain cube are six placements.
+- **Must a shape be in one piece, or have any cells?** Taken as no, since an editor's selection needn't.
+- **Can squares be stacked?** Taken as no. They lie in the plane z = 0 and meet at their edges. Tiles that stack are cubes.
+
+## Rules that must always hold
+1. Turns are exact. Two turns in a row do what their composition does, and a turn's inverse undoes it.
+2. Moving a shape loses nothing. Each label stays with its cell, and each marking with its face.
+3. Two shapes share a canonical form exactly when an allowed turn and a shift make them identical.
+4. Distinct orientations times symmetries equals the number of allowed turns.
+5. Every listed placement touches, doesn't overlap, and passes my face test at all contacts.
+6. No placement is listed twice, and none is left out.
