@@ -1,0 +1,6 @@
+// Exact quarter turns and mirrors for shapes made of labeled squares or cubes, with canonical
+// forms, distinct orientations and the ways that two shapes can meet.
+
+pub module
+
+part src/grid, src/turns

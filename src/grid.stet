@@ -1,0 +1,71 @@
+// Positions and directions on the grid. The axes are right-handed: x runs east, y north and z up.
+
+part of orientations
+
+pub type Axis = x | y | z
+
+// A face of a cell, which is also the direction that it looks in. The first four are the edges of a
+// square.
+pub table Face | axis: Axis | is_positive: Bool {
+  east         | :x         | true
+  west         | :x         | false
+  north        | :y         | true
+  south        | :y         | false
+  up           | :z         | true
+  down         | :z         | false
+}
+
+pub fn Face.opposite(self) -> Face {
+  claim result.axis == @axis and result != self
+
+  match self {
+    :east => :west
+    :west => :east
+    :north => :south
+    :south => :north
+    :up => :down
+    :down => :up
+  }
+}
+
+// Returns the shift from a cell to its neighbor across this face.
+pub fn Face.step(self) -> Point {
+  match self {
+    :east => Point(1, 0, 0)
+    :west => Point(-1, 0, 0)
+    :north => Point(0, 1, 0)
+    :south => Point(0, -1, 0)
+    :up => Point(0, 0, 1)
+    :down => Point(0, 0, -1)
+  }
+}
+
+// The lowest Int is left out, since it has no mirror image.
+pub type Coordinate = Int where it >= -0x7fff_ffff_ffff_ffff
+
+// The position of a cell, or a shift. Points are ordered by x, then y, then z.
+pub data Point { x: Coordinate, y: Coordinate, z: Coordinate }
+
+Point is Ordered
+
+pub Point is Shown {
+  fn text(self) -> Text { "({@x}, {@y}, {@z})" }
+}
+
+pub fn Point.new(x: Coordinate, y: Coordinate, z: Coordinate = 0) -> Point { Point { x, y, z } }
+
+pub fn Point.plus(self, other: Point) -> Point { Point(@x + other.x, @y + other.y, @z + other.z) }
+
+pub fn Point.minus(self, other: Point) -> Point { Point(@x - other.x, @y - other.y, @z - other.z) }
+
+// Returns how far the point is from the origin in a direction.
+pub fn Point.along(self, direction: Face) -> Coordinate {
+  match direction {
+    :east => @x
+    :west => -@x
+    :north => @y
+    :south => -@y
+    :up => @z
+    :down => -@z
+  }
+}
