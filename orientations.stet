@@ -3,4 +3,4 @@
 
 pub module
 
-part src/grid, src/turns
+part src/grid, src/turns, src/moves
