@@ -54,6 +54,8 @@ pub Point is Shown {
 
 pub fn Point.new(x: Coordinate, y: Coordinate, z: Coordinate = 0) -> Point { Point { x, y, z } }
 
+pub const origin: Point = Point(0, 0, 0)
+
 pub fn Point.plus(self, other: Point) -> Point { Point(@x + other.x, @y + other.y, @z + other.z) }
 
 pub fn Point.minus(self, other: Point) -> Point { Point(@x - other.x, @y - other.y, @z - other.z) }

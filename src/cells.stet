@@ -1,0 +1,32 @@
+// One square or cube, with its label and markings.
+
+part of orientations
+
+// What's on each face of a cell. A marking has no direction of its own.
+pub data Marks<Mark: Key + Copy + Owned> {
+  east: Mark? = none,
+  west: Mark? = none,
+  north: Mark? = none,
+  south: Mark? = none,
+  up: Mark? = none,
+  down: Mark? = none,
+}
+
+// Returns the marking on a face, or none if the face is blank.
+pub fn Marks.on(self, face: Face) -> Mark? {
+  match face {
+    :east => @east
+    :west => @west
+    :north => @north
+    :south => @south
+    :up => @up
+    :down => @down
+  }
+}
+
+// The caller chooses the types of labels and markings. Use `()` for one that isn't needed.
+pub data Cell<Label: Key + Copy + Owned, Mark: Key + Copy + Owned> {
+  at: Point,
+  label: Label,
+  marks: Marks<Mark> = Marks {},
+}
