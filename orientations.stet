@@ -3,4 +3,4 @@
 
 pub module
 
-part src/grid, src/turns, src/moves, src/cells, src/shapes
+part src/grid, src/turns, src/moves, src/cells, src/shapes, src/poses

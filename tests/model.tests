@@ -1,0 +1,62 @@
+// A slow, plain version of the package. It calls none of the package's geometry: a turn is a
+// matrix that's read from the turn's text, and a marking is a point between two cells.
+import orientations { Pose, Turn }
+import ./samples { Sample }
+
+pub type Vector = [Int; 3]
+pub type Matrix = List<Vector>
+
+// Lengths are in quarters of a cell. A label is at its cell's center, and a marking is one quarter
+// from there, so moving a shape only has to move points.
+pub type Body = Map<Vector, Int>
+
+const directions: [Vector; 6] = [
+  [1, 0, 0],
+  [-1, 0, 0],
+  [0, 1, 0],
+  [0, -1, 0],
+  [0, 0, 1],
+  [0, 0, -1],
+]
+
+pub fn body(shape: Sample) -> Body {
+  var points = Body()
+  for cell in shape.cells {
+    center = [cell.at.x * 4, cell.at.y * 4, cell.at.z * 4]
+    points[center] = cell.label
+    marks = cell.marks
+    for i, mark in [marks.east, marks.west, marks.north, marks.south, marks.up, marks.down] {
+      if mark is some(value) { points[add(center, directions[i])] = value }
+    }
+  }
+
+  points
+}
+
+pub fn posed(points: Body, pose: Pose) -> Body {
+  shifted(turned(points, pose.turn), [pose.shift.x * 4, pose.shift.y * 4, pose.shift.z * 4])
+}
+
+fn matrix(turn: Turn) -> Matrix {
+  names = ["x", "-x", "y", "-y", "z", "-z"]
+  text = "{turn}"
+  text[1..text.size - 1].split(',')
+    .map(name => directions[names.find(name.trim()) else panic("not an axis")])
+}
+
+fn turned(points: Body, turn: Turn) -> Body {
+  rows = matrix(turn)
+  Map.of_pairs(
+    points.map((at, value) => ([dot(rows[0], at), dot(rows[1], at), dot(rows[2], at)], value))
+  )
+}
+
+fn shifted(points: Body, shift: Vector) -> Body {
+  Map.of_pairs(points.map((at, value) => (add(at, shift), value)))
+}
+
+fn add(a: Vector, b: Vector, times: Int = 1) -> Vector {
+  [a[0] + b[0] * times, a[1] + b[1] * times, a[2] + b[2] * times]
+}
+
+fn dot(a: Vector, b: Vector) -> Int { a[0] * b[0] + a[1] * b[1] + a[2] * b[2] }
