@@ -3,4 +3,4 @@
 
 pub module
 
-part src/grid, src/turns, src/moves, src/cells, src/shapes, src/poses
+part src/grid, src/turns, src/moves, src/cells, src/shapes, src/poses, src/symmetry, proofs/poses

@@ -37,6 +37,28 @@ pub fn posed(points: Body, pose: Pose) -> Body {
   shifted(turned(points, pose.turn), [pose.shift.x * 4, pose.shift.y * 4, pose.shift.z * 4])
 }
 
+// Returns the turns after which some shift makes the first body identical to the second.
+pub fn turns_onto(from: Body, to: Body, turns: [Turn]) -> List<Turn> {
+  turns.filter(turn => is_shift_of(turned(from, turn), to))
+}
+
+pub fn orientations_of(points: Body, turns: [Turn]) -> List<Body> {
+  var distinct = List<Body>()
+  for turn in turns {
+    next = turned(points, turn)
+    if not distinct.any(earlier => is_shift_of(earlier, next)) { distinct.push(next) }
+  }
+
+  distinct
+}
+
+pub fn is_shift_of(a: Body, b: Body) -> Bool {
+  start = centers(a).first() else return b.is_empty()
+  centers(b).any(end => shifted(a, add(end, start, -1)) == b)
+}
+
+fn centers(points: Body) -> List<Vector> { points.keys().filter(at => at.all(n => n % 4 == 0)) }
+
 fn matrix(turn: Turn) -> Matrix {
   names = ["x", "-x", "y", "-y", "z", "-z"]
   text = "{turn}"

@@ -25,3 +25,22 @@ pub fn Sketch.shape(self, grid: Grid = :cubes) -> Sample {
 
   Sample.new(cells.values())
 }
+
+// One of the standard sets of turns, or any other group.
+pub type MovesSketch =
+  | cubes
+  | cubes_with_mirrors
+  | squares
+  | squares_with_mirrors
+  | other(Grid, Turn, Turn)
+
+pub fn MovesSketch.moves(self) -> Moves {
+  match self {
+    :cubes => orientations.cubes
+    :cubes_with_mirrors => orientations.cubes_with_mirrors
+    :squares => orientations.squares
+    :squares_with_mirrors => orientations.squares_with_mirrors
+    :other(grid, a, b) =>
+      Moves.generated_by(grid, [a, b].filter(turn => grid == :cubes or turn.face(:up).axis == :z))
+  }
+}

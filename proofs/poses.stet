@@ -1,0 +1,97 @@
+// Lemmas that tie `oriented` to what poses do.
+
+part of orientations
+
+// Moving a shape first only changes which turn leads to each orientation.
+proof fn Shape.moving_keeps_orientations(self, moved: Shape<Label, Mark>, pose: Pose, turn: Turn) {
+  require @moves_onto(moved, pose)
+  claim moved.oriented(turn) == @oriented(pose.turn.then(turn))
+
+  both = pose.turn.then(turn)
+  if @cells.is_empty() {
+    prove moved.cells.is_empty()
+    prove moved.oriented(turn).cells.is_empty() and @oriented(both).cells.is_empty()
+    return
+  }
+
+  prove any to in moved.cells { @cells[0].moves_onto(to, pose) }
+  second = moved.pose_at_origin(turn)
+  @poses_compose(moved, moved.oriented(turn), pose, second, pose.then(second))
+  @one_place_at_origin(
+    moved.oriented(turn),
+    @oriented(both),
+    pose.then(second),
+    @pose_at_origin(both),
+  )
+}
+
+// If a shape can be oriented like another, a further shift makes them identical.
+proof fn Shape.same_orientation_gives_pose(self, other: Shape<Label, Mark>, pose: Pose) {
+  require @oriented(pose.turn) == other.oriented(Turn.identity())
+  require pose.shift
+    == @pose_at_origin(pose.turn).shift.minus(other.pose_at_origin(Turn.identity()).shift)
+  claim @moves_onto(other, pose)
+
+  target = other.oriented(Turn.identity())
+  back = Pose { shift: origin.minus(other.pose_at_origin(Turn.identity()).shift) }
+  prove target.moves_onto(other, back)
+  @poses_compose(target, other, @pose_at_origin(pose.turn), back, pose)
+}
+
+proof fn Shape.poses_compose(
+  self,
+  middle: Shape<Label, Mark>,
+  end: Shape<Label, Mark>,
+  first: Pose,
+  second: Pose,
+  both: Pose,
+) {
+  require @moves_onto(middle, first), middle.moves_onto(end, second)
+  require both.turn == first.turn.then(second.turn)
+  require is_sum(both.shift, second.turn.point(first.shift), second.shift)
+  claim @moves_onto(end, both)
+
+  prove every cell in @cells {
+    cell.marks.turned(first.turn).turned(second.turn) == cell.marks.turned(both.turn)
+  } by {
+    cell.marks.turns_compose(first.turn, second.turn)
+  }
+
+  prove every a in @cells {
+    every b in middle.cells {
+      every c in end.cells {
+        if a.moves_onto(b, first) and b.moves_onto(c, second) { a.moves_onto(c, both) }
+      }
+    }
+  }
+}
+
+proof fn Marks.turns_compose(self, first: Turn, second: Turn) {
+  claim @turned(first).turned(second) == @turned(first.then(second))
+
+  prove every face: Face { @turned(first).on(face) == @on(first.source_of(face)) }
+  prove every face: Face {
+    first.then(second).source_of(face) == first.source_of(second.source_of(face))
+  }
+}
+
+// After a given turn, only one shift puts a shape at the origin.
+proof fn Shape.one_place_at_origin(
+  self,
+  a: Shape<Label, Mark>,
+  b: Shape<Label, Mark>,
+  to_a: Pose,
+  to_b: Pose,
+) {
+  require not @cells.is_empty(), to_a.turn == to_b.turn
+  require @moves_onto(a, to_a), @moves_onto(b, to_b), a.is_at_origin(), b.is_at_origin()
+  claim a == b
+
+  prove to_a.shift.x == to_b.shift.x
+  prove to_a.shift.y == to_b.shift.y
+  prove to_a.shift.z == to_b.shift.z
+  prove every cell in a.cells { b.cells.has(cell) }
+  prove every cell in b.cells { a.cells.has(cell) }
+
+  same_members_sorted(a.cells, b.cells, (first, second) => first.at < second.at)
+}
