@@ -3,4 +3,5 @@
 
 pub module
 
-part src/grid, src/turns, src/moves, src/cells, src/shapes, src/poses, src/symmetry, proofs/poses
+part src/grid, src/turns, src/moves, src/cells, src/shapes, src/poses, src/symmetry
+part src/laws, proofs/poses, proofs/counting
