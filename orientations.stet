@@ -4,4 +4,4 @@
 pub module
 
 part src/grid, src/turns, src/moves, src/cells, src/shapes, src/poses, src/symmetry
-part src/laws, proofs/poses, proofs/counting
+part src/canonical, src/laws, proofs/poses, proofs/counting, proofs/ordering

@@ -38,6 +38,26 @@ proof fn Shape.same_orientation_gives_pose(self, other: Shape<Label, Mark>, pose
   @poses_compose(target, other, @pose_at_origin(pose.turn), back, pose)
 }
 
+// If two shapes have an orientation in common, an allowed pose makes them identical.
+proof fn Shape.shared_orientation_gives_pose(
+  self,
+  other: Shape<Label, Mark>,
+  ours: Turn,
+  theirs: Turn,
+  moves: Moves,
+) {
+  require moves.turns.has(ours), moves.turns.has(theirs), @oriented(ours) == other.oriented(theirs)
+  claim any pose: Pose { moves.turns.has(pose.turn) and @moves_onto(other, pose) }
+
+  turn = ours.then(theirs.inverse())
+  prove moves.turns.has(theirs.inverse())
+  prove moves.turns.has(turn)
+  @moving_keeps_orientations(@oriented(ours), @pose_at_origin(ours), theirs.inverse())
+  other.moving_keeps_orientations(@oriented(ours), other.pose_at_origin(theirs), theirs.inverse())
+  shift = @pose_at_origin(turn).shift.minus(other.pose_at_origin(Turn.identity()).shift)
+  @same_orientation_gives_pose(other, Pose { turn, shift })
+}
+
 proof fn Shape.poses_compose(
   self,
   middle: Shape<Label, Mark>,

@@ -24,6 +24,20 @@ pub fn Marks.on(self, face: Face) -> Mark? {
   }
 }
 
+fn Marks.map<Mark, NewMark: Key + Copy + Owned>(
+  self,
+  new_mark: fn(Mark) -> NewMark,
+) -> Marks<NewMark> {
+  Marks {
+    east: @east.map(new_mark),
+    west: @west.map(new_mark),
+    north: @north.map(new_mark),
+    south: @south.map(new_mark),
+    up: @up.map(new_mark),
+    down: @down.map(new_mark),
+  }
+}
+
 // The caller chooses the types of labels and markings. Use `()` for one that isn't needed.
 pub data Cell<Label: Key + Copy + Owned, Mark: Key + Copy + Owned> {
   at: Point,

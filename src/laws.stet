@@ -8,3 +8,27 @@ pub proof fn Shape.orientations_times_symmetries(self, moves: Moves) {
 
   @count_turns_to(@orientations(moves), moves, @symmetries(moves).size)
 }
+
+// Two shapes share a canonical form exactly when an allowed turn and a shift make them identical.
+pub proof fn Shape.canonical_forms_match<Label: Ordered, Mark: Ordered>(
+  self,
+  other: Shape<Label, Mark>,
+  moves: Moves,
+) {
+  claim (@canonical(moves) == other.canonical(moves))
+    == any pose: Pose { moves.turns.has(pose.turn) and @moves_onto(other, pose) }
+
+  ours = @canonical(moves)
+  theirs = other.canonical(moves)
+  prove every pose: Pose {
+    if moves.turns.has(pose.turn) and @moves_onto(other, pose) { ours == theirs }
+  } by {
+    @moving_keeps_least(other, pose, ours, theirs, moves)
+  }
+
+  if ours == theirs
+      and moves.turns.first_where(turn => ours == @oriented(turn)) is some(a)
+      and moves.turns.first_where(turn => theirs == other.oriented(turn)) is some(b) {
+    @shared_orientation_gives_pose(other, a, b, moves)
+  }
+}

@@ -36,7 +36,7 @@ pub fn Shape.moved(self, pose: Pose) -> Shape<Label, Mark> fails ShapeError {
 
 fn Shape.moved_in_range(self, pose: Pose) -> Shape<Label, Mark> {
   proved require @stays_in_range(pose)
-  claim @moves_onto(result, pose)
+  claim @moves_onto(result, pose) and result.cells.size == @cells.size
   claim never panics
   claim terminates
 

@@ -67,6 +67,22 @@ pub fn Shape.joined(self, other: Shape<Label, Mark>) -> Shape<Label, Mark> fails
   Shape.new(@cells + other.cells)
 }
 
+// Returns the shape with each label and marking replaced. `_ => ()` ignores them, and
+// `color => Int(color)` gives a variant the order that `canonical` needs.
+pub fn Shape.relabeled<Label, Mark, NewLabel: Key + Copy + Owned, NewMark: Key + Copy + Owned>(
+  self,
+  new_label: fn(Label) -> NewLabel,
+  new_mark: fn(Mark) -> NewMark,
+) -> Shape<NewLabel, NewMark> {
+  Shape {
+    cells: @cells.map(cell => Cell {
+      at: cell.at,
+      label: new_label(cell.label),
+      marks: cell.marks.map(new_mark),
+    }),
+  }
+}
+
 // Returns the cell at a position.
 pub fn Shape.get(self, at: Point) -> read Cell<Label, Mark>? {
   cell = try @cells.get(@cells.partition_point(each => each.at < at))

@@ -5,6 +5,7 @@ part of orientations
 // Returns the shape turned, and then shifted so that the low corner of its bounds is at the origin.
 pub fn Shape.oriented(self, turn: Turn) -> Shape<Label, Mark> {
   claim @moves_onto(result, @pose_at_origin(turn)) and result.is_at_origin()
+  claim result.cells.size == @cells.size
   claim never panics
   claim terminates
 

@@ -1,0 +1,95 @@
+// Choosing one orientation to stand for a shape.
+
+part of orientations
+
+// Returns the least of the shape's orientations. Two shapes have equal canonical forms exactly when
+// an allowed turn and a shift make them identical, so it can be the key of a Map or a Set.
+// Variants have no `<`, so use `relabeled` on those first.
+pub fn Shape.canonical<Label: Ordered, Mark: Ordered>(self, moves: Moves) -> Shape<Label, Mark> {
+  claim @has_least(result, moves)
+
+  @least_orientation(moves).shape
+}
+
+// Returns a pose that takes the shape to its canonical form.
+pub fn Shape.canonical_pose<Label: Ordered, Mark: Ordered>(self, moves: Moves) -> Pose {
+  claim moves.turns.has(result.turn) and @moves_onto(@canonical(moves), result)
+
+  @least_orientation(moves).pose
+}
+
+// This doesn't call `orientations`, which would hold up to 48 copies of the shape at once.
+fn Shape.least_orientation<Label: Ordered, Mark: Ordered>(
+  self,
+  moves: Moves,
+) -> Orientation<Label, Mark> {
+  claim @has_orientation(result, moves) and @has_least(result.shape, moves)
+
+  var least_turn = Turn.identity(), least = @oriented(least_turn)
+  for done in 1..moves.turns.size {
+    invariant moves.turns.has(least_turn) and least == @oriented(least_turn)
+    invariant every i in 0..done { least.is_at_most(@oriented(moves.turns[i])) }
+
+    next = @oriented(moves.turns[done])
+    proof next.order_is_total(least)
+    prove every i in 0..done {
+      if next.precedes(least) { next.precedes(@oriented(moves.turns[i])) }
+    } by {
+      next.order_is_transitive(least, @oriented(moves.turns[i]))
+    }
+
+    if next.is_before(least) { (least_turn, least) = (moves.turns[done], next) }
+  }
+
+  Orientation { pose: @pose_at_origin(least_turn), shape: least }
+}
+
+// The first cell that differs decides. Callers may have saved canonical forms, so this order and
+// the two below mustn't change.
+fn Shape.is_before<Label: Ordered, Mark: Ordered>(self, other: Shape<Label, Mark>) -> Bool {
+  require @cells.size == other.cells.size
+  claim result == @precedes(other)
+
+  for i, cell in @cells {
+    if cell != other.cells[i] { return cell.is_before(other.cells[i]) }
+  }
+
+  false
+}
+
+fn Cell.is_before<Label: Ordered, Mark: Ordered>(self, other: Cell<Label, Mark>) -> Bool {
+  if @at != other.at { return @at < other.at }
+  if @label != other.label { return @label < other.label }
+  @marks.is_before(other.marks)
+}
+
+// A blank face comes before a marked one.
+fn Marks.is_before<Mark: Ordered>(self, other: Marks<Mark>) -> Bool {
+  for face in Face.all {
+    if @on(face) == other.on(face) { continue }
+    ours = @on(face) else return true
+    theirs = other.on(face) else return false
+    return ours < theirs
+  }
+
+  false
+}
+
+spec fn Shape.has_least<Label: Ordered, Mark: Ordered>(
+  self,
+  least: Shape<Label, Mark>,
+  moves: Moves,
+) -> Bool {
+  (any turn in moves.turns { least == @oriented(turn) })
+    and every turn in moves.turns { least.is_at_most(@oriented(turn)) }
+}
+
+spec fn Shape.is_at_most<Label: Ordered, Mark: Ordered>(self, other: Shape<Label, Mark>) -> Bool {
+  self == other or @precedes(other)
+}
+
+spec fn Shape.precedes<Label: Ordered, Mark: Ordered>(self, other: Shape<Label, Mark>) -> Bool {
+  @cells.size == other.cells.size and any i in 0..@cells.size {
+    @cells[i].is_before(other.cells[i]) and every j in 0..i { @cells[j] == other.cells[j] }
+  }
+}

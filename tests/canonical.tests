@@ -1,0 +1,68 @@
+import orientations {
+  Cell, Marks, Point, Pose, Shape, Turn, cubes, cubes_with_mirrors, max_distance, origin, squares,
+  squares_with_mirrors,
+}
+import ./model
+import ./samples { MovesSketch, Sample, Sketch }
+
+test "S and Z are one shape only if mirrors are allowed, or they can be turned over" {
+  s = Sample.filled([Point(0, 0), Point(1, 0), Point(1, 1), Point(2, 1)], 0)
+  z = Sample.filled([Point(0, 1), Point(1, 1), Point(1, 0), Point(2, 0)], 0)
+  expect s.canonical(squares) != z.canonical(squares)
+  expect s.canonical(squares_with_mirrors) == z.canonical(squares_with_mirrors)
+  expect s.canonical(cubes) == z.canonical(cubes)
+}
+
+test "the first cell that differs decides, by position, label and then markings" {
+  shape = Shape<Text, Text>.new([
+    Cell { at: Point(4, 4), label: "b" },
+    Cell { at: Point(5, 4), label: "a", marks: Marks { up: "q", down: "p" } },
+  ])
+
+  expect shape.canonical(cubes).cells == [
+    Cell { at: origin, label: "a", marks: Marks { up: "p", down: "q" } },
+    Cell { at: Point(0, 1), label: "b" },
+  ]
+}
+
+test "forms match just when the model can move one shape onto the other" (
+  first: Sketch,
+  second: Sketch?,
+  turn: Turn,
+  allowed: MovesSketch,
+) {
+  (shape, moves) = (first.shape(), allowed.moves())
+  other = (second else first).shape().moved(Pose { turn, shift: Point(-4, 9, 1) })
+  can_match = not model.turns_onto(model.body(shape), model.body(other), moves.turns).is_empty()
+  expect (shape.canonical(moves) == other.canonical(moves)) == can_match
+  expect shape.moved(shape.canonical_pose(moves)) == shape.canonical(moves)
+}
+
+test "the widest shape has a canonical form" {
+  far = Point(max_distance, -max_distance, max_distance)
+  shape = Sample.filled([origin, far, Point(1, -2, 3)], 0)
+  turned = shape.moved(Pose { turn: each(cubes_with_mirrors.turns) })
+  expect turned.canonical(cubes_with_mirrors) == shape.canonical(cubes_with_mirrors)
+}
+
+type Color = red | blue
+type Plug = stud | socket
+
+test "variants are ordered by what they're relabeled as" {
+  shape = Shape<Color, Plug>.new([
+    Cell { at: origin, label: :blue, marks: Marks { up: :stud, down: :socket } },
+    Cell { at: Point(1, 0), label: :red },
+  ]).oriented(each(cubes.turns))
+
+  pose = shape.relabeled(color => Int(color), plug => Int(plug)).canonical_pose(cubes)
+  expect shape.moved(pose).cells == [
+    Cell { at: origin, label: :red },
+    Cell { at: Point(0, 0, 1), label: :blue, marks: Marks { north: :stud, south: :socket } },
+  ]
+}
+
+test "relabeling leaves everything in its place" (sketch: Sketch) {
+  shape = sketch.shape()
+  expected = Map.of_pairs(model.body(shape).map((at, value) => (at, value + 5)))
+  expect model.body(shape.relabeled(label => label + 5, mark => mark + 5)) == expected
+}
