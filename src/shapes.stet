@@ -89,6 +89,13 @@ pub fn Shape.get(self, at: Point) -> read Cell<Label, Mark>? {
   if cell.at == at { cell } else { none }
 }
 
+// Says whether there's a cell at a position.
+pub fn Shape.has(self, at: Point) -> Bool {
+  claim result == @cells.any(cell => cell.at == at)
+
+  @get(at) is not none
+}
+
 // A box. Both of its corners are inside it.
 pub data Bounds { low: Point, high: Point }
 
