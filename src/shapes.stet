@@ -22,7 +22,7 @@ pub type Shape<Label: Key + Copy + Owned, Mark: Key + Copy + Owned> {
 
 Shape is Equal
 
-pub type ShapeError = overlap(Point) | out_of_range | too_wide
+pub type ShapeError = overlap(Point) | out_of_range | too_wide | not_flat
 
 pub ShapeError is Shown {
   fn text(self) -> Text {
@@ -30,6 +30,7 @@ pub ShapeError is Shown {
       :overlap(at) => "there are two cells at {at}"
       :out_of_range => "a cell is more than {max_distance} from the origin"
       :too_wide => "two cells are more than {max_distance} apart"
+      :not_flat => "a square isn't in the plane z = 0"
     }
   }
 }

@@ -1,6 +1,6 @@
 // A slow, plain version of the package. It calls none of the package's geometry: a turn is a
 // matrix that's read from the turn's text, and a marking is a point between two cells.
-import orientations { Pose, Turn }
+import orientations { Face, Moves, Point, Pose, Side, Turn }
 import ./samples { Sample }
 
 pub type Vector = [Int; 3]
@@ -55,6 +55,54 @@ pub fn orientations_of(points: Body, turns: [Turn]) -> List<Body> {
 pub fn is_shift_of(a: Body, b: Body) -> Bool {
   start = centers(a).first() else return b.is_empty()
   centers(b).any(end => shifted(a, add(end, start, -1)) == b)
+}
+
+// Tries every shift that could bring two samples together, and returns where the piece can lie.
+pub fn placements(
+  fixed: Body,
+  piece: Body,
+  moves: Moves,
+  fits: fn(Side<Int, Int>, Side<Int, Int>) -> Bool,
+) -> List<Body> {
+  reach = 3  // A sample's cells are within 1 of the origin.
+  height = if moves.grid == :squares { 0 } else { reach }
+  var found = List<Body>()
+  for points in orientations_of(piece, moves.turns) {
+    for x in -reach..=reach {
+      for y in -reach..=reach {
+        for z in -height..=height {
+          placed = shifted(points, [x * 4, y * 4, z * 4])
+          if meets(fixed, placed, fits) { found.push(placed) }
+        }
+      }
+    }
+  }
+
+  found
+}
+
+fn meets(fixed: Body, placed: Body, fits: fn(Side<Int, Int>, Side<Int, Int>) -> Bool) -> Bool {
+  var touches = false
+  for center in centers(fixed) {
+    if placed.has(center) { return false }
+    for i, direction in directions {
+      neighbor = add(center, direction, 4)
+      if not placed.has(neighbor) { continue }
+      if not fits(side(fixed, center, i), side(placed, neighbor, i ^ 1)) { return false }
+      touches = true
+    }
+  }
+
+  touches
+}
+
+fn side(points: Body, center: Vector, direction: Int) -> Side<Int, Int> {
+  Side {
+    at: Point(center[0] / 4, center[1] / 4, center[2] / 4),
+    face: Face.all[direction],
+    label: points[center],
+    mark: points.get(add(center, directions[direction])),
+  }
 }
 
 fn centers(points: Body) -> List<Vector> { points.keys().filter(at => at.all(n => n % 4 == 0)) }

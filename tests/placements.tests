@@ -1,0 +1,108 @@
+import orientations {
+  Cell, Marks, Moves, Point, Pose, Shape, Side, Turn, cubes, max_distance, origin, squares,
+}
+import ./model
+import ./samples { MovesSketch, Sample, Sketch }
+
+fn plain(points: [Point]) -> Sample { Sample.filled(points, 0) }
+
+fn always_fits(_ours: Side<Int, Int>, _theirs: Side<Int, Int>) -> Bool { true }
+
+test "a cube has six neighbors, and a square has four" {
+  one = plain([origin])
+  expect one.placements(one, cubes, always_fits).size == 6
+  expect one.placements(one, squares, always_fits).size == 4
+}
+
+type Plug = stud | socket
+
+test "a stud goes into a socket, wherever the piece starts" {
+  base = Shape<(), Plug>.new([Cell { at: Point(5, 5), label: (), marks: Marks { up: :stud } }])
+  cap = Shape<(), Plug>.new([Cell { at: Point(-9, 2), label: (), marks: Marks { east: :socket } }])
+  poses =
+    base.placements(cap, cubes, (ours, theirs) => ours.mark == :stud and theirs.mark == :socket)
+  expect poses.size == 1
+  expect cap.moved(poses[0]).cells
+    == [Cell { at: Point(5, 5, 1), label: (), marks: Marks { down: :socket } }]
+}
+
+test "one bad contact rules out a placement, whichever is seen first" {
+  good = each(-1, 1)
+  walls =
+    Sample.new([Cell { at: Point(good, 0), label: 0 }, Cell { at: Point(-good, 0), label: 1 }])
+  poses = walls.placements(plain([origin]), squares, (ours, theirs) => ours.label == theirs.label)
+  expect Set.of(poses.map(pose => pose.shift))
+    == Set.of([Point(2 * good, 0), Point(good, 1), Point(good, -1)])
+}
+
+test "a piece can be placed in a sealed hollow" {
+  ring = plain([Point(1, 0), Point(-1, 0), Point(0, 1), Point(0, -1)])
+  expect ring.placements(plain([origin]), squares, always_fits).count(pose => pose == Pose {}) == 1
+}
+
+test "a tile that's turned over stays in the plane" {
+  tile = Sample.new([Cell { at: origin, label: 0, marks: Marks { up: 1 } }])
+  poses = tile.placements(tile, Moves.generated_by(:squares, [Turn.about(:x, 2)]), always_fits)
+  expect poses.size == 8 and poses.all(pose => pose.shift.z == 0)
+}
+
+test "nothing touches a shape that has no cells" {
+  expect plain([]).placements(plain([origin]), cubes, always_fits).is_empty()
+  expect plain([origin]).placements(plain([]), cubes, always_fits).is_empty()
+}
+
+test "squares outside the plane are refused" {
+  (flat, raised) = (plain([origin]), plain([origin, Point(0, 0, 1)]))
+  expect flat.placements(raised, squares, always_fits) fails :not_flat
+  expect raised.placements(flat, squares, always_fits) fails :not_flat
+}
+
+test "the space between cells costs nothing, and the edge of the range is reported" {
+  (one, turn) = (plain([origin]), each(cubes.turns))
+  expect plain([origin, turn.point(Point(max_distance - 1, 0))])
+      .placements(one, cubes, always_fits).size
+    == 12
+  expect plain([turn.point(Point(max_distance, 0))])
+    .placements(one, cubes, always_fits) fails :out_of_range
+  expect one.placements(
+    plain([origin, turn.point(Point(max_distance, 0))]),
+    cubes,
+    always_fits,
+  ) fails :out_of_range
+}
+
+// Between them, these read every field of both sides, and some treat the two sides differently.
+type FaceTest = anything | same_marks | rising_labels | marked_piece | by_position
+
+fn FaceTest.passes(self, ours: Side<Int, Int>, theirs: Side<Int, Int>) -> Bool {
+  match self {
+    :anything => true
+    :same_marks => ours.mark == theirs.mark
+    :rising_labels => ours.label <= theirs.label
+    :marked_piece => theirs.mark is not none or ours.face == :east
+    :by_position => theirs.at.x >= 0 and ours.at.y <= 0 and theirs.face != :north
+  }
+}
+
+test "placements agree with the model" (
+  first: Sketch,
+  second: Sketch,
+  allowed: MovesSketch,
+  face_test: FaceTest,
+) {
+  moves = allowed.moves()
+  (fixed, piece) = (first.shape(moves.grid), second.shape(moves.grid))
+  poses = fixed.placements(piece, moves, (ours, theirs) => face_test.passes(ours, theirs))
+  expected = model.placements(
+    model.body(fixed),
+    model.body(piece),
+    moves,
+    (ours, theirs) => face_test.passes(ours, theirs),
+  )
+  expect poses.all(pose => moves.turns.has(pose.turn))
+  expect in_order(poses.map(pose => model.posed(model.body(piece), pose))) == in_order(expected)
+}
+
+fn in_order(bodies: [model.Body]) -> List<List<(model.Vector, Int)>> {
+  bodies.map(body => body.map((at, value) => (at, value)).sorted()).sorted()
+}
