@@ -32,11 +32,22 @@ proof fn Shape.same_orientation_gives_pose(self, other: Shape<Label, Mark>, pose
     == @pose_at_origin(pose.turn).shift.minus(other.pose_at_origin(Turn.identity()).shift)
   claim @moves_onto(other, pose)
 
-  target = other.oriented(Turn.identity())
-  back = Pose { shift: origin.minus(other.pose_at_origin(Turn.identity()).shift) }
-  prove target.moves_onto(other, back)
-  @poses_compose(target, other, @pose_at_origin(pose.turn), back, pose)
+  other.is_shifted_to_its_corner()
+  @poses_compose(
+    @oriented(pose.turn),
+    other,
+    @pose_at_origin(pose.turn),
+    Pose { shift: other.corner() },
+    pose,
+  )
 }
+
+proof fn Shape.is_shifted_to_its_corner(self) {
+  claim @oriented(Turn.identity()).moves_onto(self, Pose { shift: @corner() })
+}
+
+// The low corner of the shape's bounds.
+spec fn Shape.corner(self) -> Point { origin.minus(@pose_at_origin(Turn.identity()).shift) }
 
 // If two shapes have an orientation in common, an allowed pose makes them identical.
 proof fn Shape.shared_orientation_gives_pose(
@@ -47,7 +58,7 @@ proof fn Shape.shared_orientation_gives_pose(
   moves: Moves,
 ) {
   require moves.turns.has(ours), moves.turns.has(theirs), @oriented(ours) == other.oriented(theirs)
-  claim any pose: Pose { moves.turns.has(pose.turn) and @moves_onto(other, pose) }
+  claim @can_become(other, moves)
 
   turn = ours.then(theirs.inverse())
   prove moves.turns.has(theirs.inverse())
@@ -105,7 +116,7 @@ proof fn Shape.one_place_at_origin(
 ) {
   require not @cells.is_empty(), to_a.turn == to_b.turn
   require @moves_onto(a, to_a), @moves_onto(b, to_b), a.is_at_origin(), b.is_at_origin()
-  claim a == b
+  claim a == b and to_a == to_b
 
   prove to_a.shift.x == to_b.shift.x
   prove to_a.shift.y == to_b.shift.y

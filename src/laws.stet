@@ -15,8 +15,7 @@ pub proof fn Shape.canonical_forms_match<Label: Ordered, Mark: Ordered>(
   other: Shape<Label, Mark>,
   moves: Moves,
 ) {
-  claim (@canonical(moves) == other.canonical(moves))
-    == any pose: Pose { moves.turns.has(pose.turn) and @moves_onto(other, pose) }
+  claim (@canonical(moves) == other.canonical(moves)) == @can_become(other, moves)
 
   ours = @canonical(moves)
   theirs = other.canonical(moves)

@@ -1,7 +1,4 @@
 // Every way to put one shape against another.
-//
-// Two faces that look at each other are pressed together by just one shift. So one pass over those
-// pairs finds each shift that touches, and all of its contacts, with no search of the empty space.
 
 part of orientations
 
@@ -10,21 +7,54 @@ part of orientations
 // identical count as one.
 //
 // `fits` gets this shape's side and then the piece's, as it would be after the move. This fails
-// with `:not_flat` if squares aren't at z = 0, or `:out_of_range` if a placement would be.
+// with `:not_flat` if squares aren't at z = 0, or with `:out_of_range` if one of the placements is
+// too far from the origin.
 pub fn Shape.placements(
   self,
   piece: Shape<Label, Mark>,
   moves: Moves,
   fits: pure fn(Side<Label, Mark>, Side<Label, Mark>) -> Bool,
 ) -> List<Pose> fails ShapeError {
+  // Each pose is allowed, and `moved` accepts it.
+  claim if succeeds {
+    every pose in result { moves.turns.has(pose.turn) and piece.stays_in_range(pose) }
+  }
+
+  // Each way for the piece to meet this shape is listed once, and nothing else is listed.
+  claim if succeeds {
+    every placed: Shape<Label, Mark> {
+      piece.times_listed(placed, result)
+        == Int(piece.can_become(placed, moves) and @meets(placed, moves.grid, fits))
+    }
+  }
+
+  claim (fails :not_flat)
+    == (moves.grid == :squares and (@cells + piece.cells).any(cell => cell.at.z != 0))
+
   if moves.grid == :squares and not (@is_flat() and piece.is_flat()) { fail :not_flat }
+  if piece.cells.is_empty() { return [] }
 
   surface = @surface(moves.grid)
+  orientations = piece.orientations(moves)
   var poses = List<Pose>()
-  for turned in piece.orientations(moves) {
-    overlapping = @overlapping_shifts(turned.shape)
-    shifts = Side.fitting_shifts(surface, turned.shape.surface(moves.grid), overlapping, fits)
-    poses.append(turned.poses_at(shifts))
+  for done, turned in orientations {
+    invariant every pose in poses { moves.turns.has(pose.turn) and piece.stays_in_range(pose) }
+    invariant every placed: Shape<Label, Mark> {
+      piece.times_listed(placed, poses) == Int(
+        orientations[..done].any(earlier => earlier.shape == placed.oriented(Turn.identity()))
+          and @meets(placed, moves.grid, fits)
+      )
+    }
+
+    corners = @fitting_corners(surface, turned.shape, moves.grid, fits)
+    poses.append(piece.poses_at(turned, corners))
+  }
+
+  prove every placed: Shape<Label, Mark> {
+    piece.can_become(placed, moves)
+      == orientations.any(found => found.shape == placed.oriented(Turn.identity()))
+  } by {
+    piece.can_become_its_orientations(placed, moves)
   }
 
   poses
@@ -32,59 +62,81 @@ pub fn Shape.placements(
 
 fn Shape.is_flat(self) -> Bool { @cells.all(cell => cell.at.z == 0) }
 
-// Returns the sides that another shape could touch without overlapping this one.
-fn Shape.surface(self, grid: Grid) -> List<Side<Label, Mark>> {
-  var sides = List<Side<Label, Mark>>()
-  for face in Face.all {
-    if not grid.meets_at(face) { continue }
-    for cell in @cells {
-      if not @has(cell.at.plus(face.step())) { sides.push(cell.side(face)) }
+// Returns the poses that give an orientation with its low corner at each of some points.
+fn Shape.poses_at(self, turned: Orientation<Label, Mark>, corners: [Point]) -> List<Pose>
+    fails ShapeError {
+  proved require not @cells.is_empty() and corners.all_distinct(corner => corner)
+  proved require turned.pose == @pose_at_origin(turned.pose.turn)
+    and turned.shape == @oriented(turned.pose.turn)
+  claim succeeds or fails :out_of_range
+  claim if succeeds {
+    every pose in result { pose.turn == turned.pose.turn and @stays_in_range(pose) }
+  }
+
+  claim if succeeds {
+    every placed: Shape<Label, Mark> {
+      @times_listed(placed, result)
+        == Int(placed.oriented(Turn.identity()) == turned.shape and corners.has(placed.corner()))
     }
   }
 
-  sides
-}
+  box = @bounds() else panic("a piece with no cells has no placements")
+  var poses = List<Pose>()
+  for done, corner in corners {
+    invariant every pose in poses { pose.turn == turned.pose.turn and @stays_in_range(pose) }
+    invariant every placed: Shape<Label, Mark> {
+      @times_listed(placed, poses) == Int(
+        placed.oriented(Turn.identity()) == turned.shape and corners[..done].has(placed.corner())
+      )
+    }
 
-fn Grid.meets_at(self, face: Face) -> Bool { self == :cubes or face.axis != :z }
+    pose = Pose { turn: turned.pose.turn, shift: turned.pose.shift.plus(corner) }
+    if not (is_in_range(pose.point(box.low)) and is_in_range(pose.point(box.high))) {
+      fail :out_of_range
+    }
 
-// Returns the shifts that put a cell of the piece on a cell of this shape.
-fn Shape.overlapping_shifts(self, piece: Shape<Label, Mark>) -> Set<Point> {
-  var shifts = Set<Point>()
-  for ours in @cells {
-    for theirs in piece.cells { shifts.add(ours.at.minus(theirs.at)) }
+    prove @stays_in_range(pose)
+    prove every placed: Shape<Label, Mark> {
+      @moves_onto(placed, pose)
+        == (placed.oriented(Turn.identity()) == turned.shape and placed.corner() == corner)
+    } by {
+      @orientation_and_corner_decide(placed, pose, corner)
+    }
+
+    poses.push(pose)
   }
 
-  shifts
+  poses
 }
 
-// Returns the shifts that press a moving side against a fixed one, apart from those that overlap or
-// that make a contact which doesn't fit.
-fn Side.fitting_shifts(
-  fixed: [Side<Label, Mark>],
-  moving: [Side<Label, Mark>],
-  overlapping: Set<Point>,
+// The shapes touch, don't overlap, and pass the face test at every contact.
+pub spec fn Shape.meets(
+  self,
+  other: Shape<Label, Mark>,
+  grid: Grid,
   fits: pure fn(Side<Label, Mark>, Side<Label, Mark>) -> Bool,
-) -> List<Point> {
-  var touching = Set<Point>(), refused = Set<Point>()
-  for theirs in moving {
-    for ours in fixed {
-      if ours.face != theirs.face.opposite() { continue }
-      at = ours.at.plus(ours.face.step())
-      shift = at.minus(theirs.at)
-      if overlapping.has(shift) { continue }
-      if fits(ours, Side { ..theirs, at }) { touching.add(shift) } else { refused.add(shift) }
+) -> Bool {
+  (every a in @cells {
+    every b in other.cells { a.at != b.at }
+  })
+    and (any a in @cells {
+      any b in other.cells {
+        any face: Face { are_neighbors(a.at, b.at, face, grid) }
+      }
+    })
+    and every a in @cells {
+      every b in other.cells {
+        every face: Face {
+          if are_neighbors(a.at, b.at, face, grid) { fits(a.side(face), b.side(face.opposite())) }
+        }
+      }
     }
-  }
-
-  touching.difference(refused).keys()
 }
 
-// Returns the poses that give this orientation with its low corner at each of the points.
-fn Orientation.poses_at(self, corners: [Point]) -> List<Pose> fails ShapeError {
-  if @shape.bounds() is some(box)
-      and not corners.all(low => is_in_range(low) and is_in_range(low.plus(box.high))) {
-    fail :out_of_range
-  }
+spec fn are_neighbors(from: Point, to: Point, face: Face, grid: Grid) -> Bool {
+  is_sum(to, from, face.step()) and (grid == :cubes or from.z == to.z)
+}
 
-  corners.map(corner => Pose { turn: @pose.turn, shift: @pose.shift.plus(corner) })
+pub spec fn Shape.times_listed(self, placed: Shape<Label, Mark>, poses: [Pose]) -> Int {
+  poses.count(pose => @moves_onto(placed, pose))
 }

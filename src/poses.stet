@@ -72,6 +72,11 @@ fn Marks.turned(self, turn: Turn) -> Marks<Mark> {
   }
 }
 
+// An allowed turn and a shift make this shape identical to the other.
+pub spec fn Shape.can_become(self, other: Shape<Label, Mark>, moves: Moves) -> Bool {
+  any pose: Pose { moves.turns.has(pose.turn) and @moves_onto(other, pose) }
+}
+
 // The pose makes this shape identical to the other.
 pub spec fn Shape.moves_onto(self, other: Shape<Label, Mark>, pose: Pose) -> Bool {
   (every from in @cells {

@@ -1,0 +1,135 @@
+// Why comparing two surfaces finds just the placements that are wanted.
+
+part of orientations
+
+// A contact with a side that isn't on the surface would be an overlap too.
+proof fn Shape.surfaces_decide(
+  self,
+  piece: Shape<Label, Mark>,
+  placed: Shape<Label, Mark>,
+  shift: Point,
+  fixed: [Side<Label, Mark>],
+  moving: [Side<Label, Mark>],
+  grid: Grid,
+  fits: pure fn(Side<Label, Mark>, Side<Label, Mark>) -> Bool,
+) {
+  require piece.moves_onto(placed, Pose { shift })
+  require @has_surface(fixed, grid), piece.has_surface(moving, grid)
+  claim @meets(placed, grid, fits)
+    == (not @overlaps_after(piece, shift) and Side.fit_after(fixed, moving, shift, fits))
+
+  prove every cell in piece.cells { cell.marks.turned(Turn.identity()) == cell.marks }
+  prove @overlaps_after(piece, shift) == any a in @cells {
+    any b in placed.cells { a.at == b.at }
+  }
+
+  if @overlaps_after(piece, shift) { return }
+
+  prove every a in @cells {
+    every b in piece.cells {
+      every face: Face {
+        if grid.meets_at(face) and a.side(face).is_met_by(b.side(face.opposite()), shift) {
+          fixed.has(a.side(face)) and moving.has(b.side(face.opposite()))
+        }
+      }
+    }
+  }
+
+  prove if Side.fit_after(fixed, moving, shift, fits) { @meets(placed, grid, fits) }
+  prove if @meets(placed, grid, fits) { Side.fit_after(fixed, moving, shift, fits) }
+}
+
+proof fn Shape.orientation_and_corner_decide(
+  self,
+  placed: Shape<Label, Mark>,
+  pose: Pose,
+  corner: Point,
+) {
+  require not @cells.is_empty(), is_sum(pose.shift, @pose_at_origin(pose.turn).shift, corner)
+  claim @moves_onto(placed, pose)
+    == (placed.oriented(Turn.identity()) == @oriented(pose.turn) and placed.corner() == corner)
+
+  if @moves_onto(placed, pose) {
+    @moving_keeps_orientations(placed, pose, Turn.identity())
+    prove any to in placed.cells { @cells[0].moves_onto(to, pose) }
+    back = placed.pose_at_origin(Turn.identity())
+    target = @oriented(pose.turn)
+    @poses_compose(placed, target, pose, back, pose.then(back))
+    @one_place_at_origin(target, target, pose.then(back), @pose_at_origin(pose.turn))
+  }
+
+  if placed.oriented(Turn.identity()) == @oriented(pose.turn) and placed.corner() == corner {
+    @same_orientation_gives_pose(placed, pose)
+  }
+}
+
+proof fn Shape.can_become_its_orientations(self, other: Shape<Label, Mark>, moves: Moves) {
+  claim @can_become(other, moves)
+    == moves.turns.any(turn => @oriented(turn) == other.oriented(Turn.identity()))
+
+  target = other.oriented(Turn.identity())
+  prove every pose: Pose {
+    if @moves_onto(other, pose) { @oriented(pose.turn) == target }
+  } by {
+    @moving_keeps_orientations(other, pose, Turn.identity())
+  }
+
+  if moves.turns.first_where(each => @oriented(each) == target) is some(turn) {
+    @shared_orientation_gives_pose(other, turn, Turn.identity(), moves)
+  }
+}
+
+spec fn Shape.has_surface(self, sides: [Side<Label, Mark>], grid: Grid) -> Bool {
+  (every side in sides {
+    grid.meets_at(side.face) and any cell in @cells { side == cell.side(side.face) }
+  })
+    and every cell in @cells {
+      every face: Face {
+        if grid.meets_at(face) and not @covers(cell.at, face) { sides.has(cell.side(face)) }
+      }
+    }
+}
+
+spec fn Shape.covers(self, at: Point, face: Face) -> Bool {
+  @cells.any(cell => is_sum(cell.at, at, face.step()))
+}
+
+spec fn Shape.overlaps_after(self, piece: Shape<Label, Mark>, shift: Point) -> Bool {
+  any ours in @cells {
+    any theirs in piece.cells { is_sum(ours.at, theirs.at, shift) }
+  }
+}
+
+spec fn Side.fit_after(
+  fixed: [Side<Label, Mark>],
+  moving: [Side<Label, Mark>],
+  shift: Point,
+  fits: pure fn(Side<Label, Mark>, Side<Label, Mark>) -> Bool,
+) -> Bool {
+  (any theirs in moving { theirs.touches(fixed, shift) })
+    and not any theirs in moving { theirs.clashes(fixed, shift, fits) }
+}
+
+spec fn Side.touches(self, fixed: [Side<Label, Mark>], shift: Point) -> Bool {
+  any ours in fixed { ours.is_met_by(self, shift) }
+}
+
+spec fn Side.clashes(
+  self,
+  fixed: [Side<Label, Mark>],
+  shift: Point,
+  fits: pure fn(Side<Label, Mark>, Side<Label, Mark>) -> Bool,
+) -> Bool {
+  any ours in fixed {
+    ours.is_met_by(self, shift)
+      and not fits(ours, Side { ..self, at: ours.at.plus(ours.face.step()) })
+  }
+}
+
+spec fn Side.is_met_by(self, other: Side<Label, Mark>, shift: Point) -> Bool {
+  step = @face.step()
+  @face == other.face.opposite()
+    and @at.x + step.x == other.at.x + shift.x
+    and @at.y + step.y == other.at.y + shift.y
+    and @at.z + step.z == other.at.z + shift.z
+}
