@@ -53,6 +53,7 @@ pub fn Moves.generated_by(grid: Grid, generators: [Turn]) -> Moves fails LeavesP
 
 fn generate(grid: Grid, generators: [Turn]) -> Moves {
   claim result.grid == grid and every turn in generators { result.turns.has(turn) }
+  claim terminates
 
   var turns: List<Turn> = [Turn.identity()]
   for turn in generators { turns.push_unique(turn) }
@@ -60,6 +61,8 @@ fn generate(grid: Grid, generators: [Turn]) -> Moves {
   // Each turn is combined with all those before it. The list stops growing at 48 or sooner.
   var done: Size = 0
   while done < turns.size {
+    decreases 6 * 6 * 6 - done
+    invariant turns.size <= 6 * 6 * 6 by { turns_are_few(turns) }
     invariant done <= turns.size and turns.size > 0 and turns[0] == Turn.identity()
     invariant turns.all_distinct(turn => turn)
     invariant every turn in generators { turns.has(turn) }
@@ -96,4 +99,17 @@ fn add_combinations(edit turns: List<Turn>, index: Size) {
     turns.push_unique(newest.then(turns[earlier]))
     turns.push_unique(turns[earlier].then(newest))
   }
+}
+
+// A turn is three faces, so it can be numbered by three digits in base 6.
+proof fn turns_are_few(turns: [Turn]) {
+  require turns.all_distinct(turn => turn)
+  claim turns.size <= 6 * 6 * 6
+
+  pigeonhole_in_range(
+    turns,
+    turn => Int(turn.to_east) * 36 + Int(turn.to_north) * 6 + Int(turn.to_up),
+    0,
+    6 * 6 * 6,
+  )
 }
