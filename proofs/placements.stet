@@ -121,7 +121,8 @@ spec fn Side.clashes(
   fits: pure fn(Side<Label, Mark>, Side<Label, Mark>) -> Bool,
 ) -> Bool {
   any ours in fixed {
-    ours.is_met_by(self, shift)
+    is_near(ours.at, origin)
+      and ours.is_met_by(self, shift)
       and not fits(ours, Side { ..self, at: ours.at.plus(ours.face.step()) })
   }
 }

@@ -79,6 +79,7 @@ fn Side.fitting_shifts(
   overlapping: Set<Point>,
   fits: pure fn(Side<Label, Mark>, Side<Label, Mark>) -> Bool,
 ) -> List<Point> {
+  proved require every side in fixed { is_near(side.at, origin) }
   claim result.all_distinct(shift => shift)
   claim every shift: Point {
     result.has(shift) == (not overlapping.has(shift) and Side.fit_after(fixed, moving, shift, fits))
