@@ -45,6 +45,7 @@ proof fn Shape.no_orientation_has_more_turns(self, a: Turn, b: Turn, moves: Move
     prove moves.turns.has(turn.then(bridge))
   }
 
+  // The bridge can be undone, so it never takes two turns to the same one.
   prove every turn: Turn { turn.then(bridge).then(bridge.inverse()) == turn } by {
     turns_associate(turn, bridge, bridge.inverse())
   }

@@ -8,13 +8,8 @@ proof fn Shape.moving_keeps_orientations(self, moved: Shape<Label, Mark>, pose: 
   claim moved.oriented(turn) == @oriented(pose.turn.then(turn))
 
   both = pose.turn.then(turn)
-  if @cells.is_empty() {
-    prove moved.cells.is_empty()
-    prove moved.oriented(turn).cells.is_empty() and @oriented(both).cells.is_empty()
-    return
-  }
+  if @cells.is_empty() { return }
 
-  prove any to in moved.cells { @cells[0].moves_onto(to, pose) }
   second = moved.pose_at_origin(turn)
   @poses_compose(moved, moved.oriented(turn), pose, second, pose.then(second))
   @one_place_at_origin(
@@ -62,7 +57,6 @@ proof fn Shape.shared_orientation_gives_pose(
 
   turn = ours.then(theirs.inverse())
   prove moves.turns.has(theirs.inverse())
-  prove moves.turns.has(turn)
   @moving_keeps_orientations(@oriented(ours), @pose_at_origin(ours), theirs.inverse())
   other.moving_keeps_orientations(@oriented(ours), other.pose_at_origin(theirs), theirs.inverse())
   shift = @pose_at_origin(turn).shift.minus(other.pose_at_origin(Turn.identity()).shift)

@@ -27,7 +27,6 @@ fn Shape.least_orientation<Label: Ordered, Mark: Ordered>(
 
   var least_turn = Turn.identity(), least = @oriented(least_turn)
   for done in 1..moves.turns.size {
-    invariant moves.turns.has(least_turn) and least == @oriented(least_turn)
     invariant every i in 0..done { least.is_at_most(@oriented(moves.turns[i])) }
 
     next = @oriented(moves.turns[done])

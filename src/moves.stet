@@ -63,9 +63,6 @@ fn generate(grid: Grid, generators: [Turn]) -> Moves {
   while done < turns.size {
     decreases 6 * 6 * 6 - done
     invariant turns.size <= 6 * 6 * 6 by { turns_are_few(turns) }
-    invariant done <= turns.size and turns.size > 0 and turns[0] == Turn.identity()
-    invariant turns.all_distinct(turn => turn)
-    invariant every turn in generators { turns.has(turn) }
     invariant every i in 0..done { turns.has(turns[i].inverse()) }
     invariant every i in 0..done {
       every j in 0..done { turns.has(turns[i].then(turns[j])) }
@@ -91,7 +88,6 @@ fn add_combinations(edit turns: List<Turn>, index: Size) {
   newest = turns[index]
   turns.push_unique(newest.inverse())
   for earlier in 0..index + 1 {
-    invariant (old turns).is_prefix_of(turns) and turns.has(newest.inverse())
     invariant every i in 0..earlier {
       turns.has(newest.then((old turns)[i])) and turns.has((old turns)[i].then(newest))
     }

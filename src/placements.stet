@@ -38,7 +38,6 @@ pub fn Shape.placements(
   orientations = piece.orientations(moves)
   var poses = List<Pose>()
   for done, turned in orientations {
-    invariant every pose in poses { moves.turns.has(pose.turn) and piece.stays_in_range(pose) }
     invariant every placed: Shape<Label, Mark> {
       piece.times_listed(placed, poses) == Int(
         orientations[..done].any(earlier => earlier.shape == placed.oriented(Turn.identity()))

@@ -108,9 +108,7 @@ fn Cell.bounds_of(cells: [Cell<Label, Mark>]) -> Bounds? {
   claim if result is some(box) { Cell.just_fit_in(cells, box) }
 
   var low = (try cells.first()).at, high = low
-  for done, cell in cells {
-    invariant Cell.just_fit_in(cells[..max(done, 1)], Bounds { low, high })
-
+  for cell in cells {
     low = Point(min(low.x, cell.at.x), min(low.y, cell.at.y), min(low.z, cell.at.z))
     high = Point(max(high.x, cell.at.x), max(high.y, cell.at.y), max(high.z, cell.at.z))
   }

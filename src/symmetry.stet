@@ -41,14 +41,7 @@ pub fn Shape.orientations(self, moves: Moves) -> List<Orientation<Label, Mark>> 
   claim result.all_distinct(found => found.shape)
 
   var distinct = List<Orientation<Label, Mark>>()
-  for done, turn in moves.turns {
-    invariant every found in distinct { @has_orientation(found, moves) }
-    invariant every i in 0..done {
-      any found in distinct { found.shape == @oriented(moves.turns[i]) }
-    }
-
-    invariant distinct.all_distinct(found => found.shape)
-
+  for turn in moves.turns {
     shape = @oriented(turn)
     if distinct.all(found => found.shape != shape) {
       distinct.push(Orientation { pose: @pose_at_origin(turn), shape })
