@@ -13,3 +13,12 @@
 4. Distinct orientations times symmetries equals the number of allowed turns.
 5. Every listed placement touches, doesn't overlap, and passes my face test at all contacts.
 6. No placement is listed twice, and none is left out.
+
+## Other rules
+- A shape's cells are listed by x, then y, then z.
+- The canonical form is the least orientation. The first cell that differs decides: by position, then label, then the markings in the order east, west, north, south, up, down, with a blank face first. Callers may save these forms, so the order mustn't change.
+- A positive quarter turn is counterclockwise as seen from the positive end of its axis, and the axes are right-handed.
+- The identity comes first in a `Moves`, in `orientations` and in `symmetries`.
+- `squares_with_mirrors` keeps a square's top on top. To turn tiles over, generate the moves from `Turn.about(:z)` and `Turn.about(:x, 2)`.
+- `placements` refuses squares that aren't at z = 0, and `Moves.generated_by` refuses a turn that would stand squares on edge.
+- A shape with no cells has one orientation, one symmetry for each turn, and no placements.

@@ -83,7 +83,11 @@ pub fn Shape.poses_onto(self, other: Shape<Label, Mark>, moves: Moves) -> List<P
 }
 
 // Returns the allowed poses that leave the shape as it is. The first is the identity.
-pub fn Shape.symmetries(self, moves: Moves) -> List<Pose> { @poses_onto(self, moves) }
+pub fn Shape.symmetries(self, moves: Moves) -> List<Pose> {
+  claim every pose in result { moves.turns.has(pose.turn) and @moves_onto(self, pose) }
+
+  @poses_onto(self, moves)
+}
 
 // The low corner of the shape's bounds is the origin.
 pub spec fn Shape.is_at_origin(self) -> Bool {
