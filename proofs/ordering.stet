@@ -40,8 +40,8 @@ proof fn Shape.order_is_transitive<Label: Ordered, Mark: Ordered>(
   claim @precedes(last)
 
   prove every i, cell in @cells {
-    if cell.is_before(middle.cells[i]) and middle.cells[i].is_before(last.cells[i]) {
-      cell.is_before(last.cells[i])
+    if cell.precedes(middle.cells[i]) and middle.cells[i].precedes(last.cells[i]) {
+      cell.precedes(last.cells[i])
     }
   } by {
     cell.marks.order_is_transitive(middle.cells[i].marks, last.cells[i].marks)
@@ -49,7 +49,7 @@ proof fn Shape.order_is_transitive<Label: Ordered, Mark: Ordered>(
 }
 
 proof fn Marks.order_is_transitive<Mark: Ordered>(self, middle: Marks<Mark>, last: Marks<Mark>) {
-  claim if @is_before(middle) and middle.is_before(last) { @is_before(last) }
+  claim if @precedes(middle) and middle.precedes(last) { @precedes(last) }
 }
 
 proof fn Shape.order_is_total<Label: Ordered, Mark: Ordered>(self, other: Shape<Label, Mark>) {
@@ -57,6 +57,6 @@ proof fn Shape.order_is_total<Label: Ordered, Mark: Ordered>(self, other: Shape<
   claim @precedes(other) or other.is_at_most(self)
 
   if range_list(0, @cells.size).find_where(i => @cells[i] != other.cells[i]) is some(i) {
-    prove @cells[i].is_before(other.cells[i]) or other.cells[i].is_before(@cells[i])
+    prove @cells[i].precedes(other.cells[i]) or other.cells[i].precedes(@cells[i])
   }
 }

@@ -57,6 +57,8 @@ fn Shape.is_before<Label: Ordered, Mark: Ordered>(self, other: Shape<Label, Mark
 }
 
 fn Cell.is_before<Label: Ordered, Mark: Ordered>(self, other: Cell<Label, Mark>) -> Bool {
+  claim result == @precedes(other)
+
   if @at != other.at { return @at < other.at }
   if @label != other.label { return @label < other.label }
   @marks.is_before(other.marks)
@@ -64,6 +66,8 @@ fn Cell.is_before<Label: Ordered, Mark: Ordered>(self, other: Cell<Label, Mark>)
 
 // A blank face comes before a marked one.
 fn Marks.is_before<Mark: Ordered>(self, other: Marks<Mark>) -> Bool {
+  claim result == @precedes(other)
+
   for face in Face.all {
     if @on(face) == other.on(face) { continue }
     ours = @on(face) else return true
@@ -87,8 +91,31 @@ spec fn Shape.is_at_most<Label: Ordered, Mark: Ordered>(self, other: Shape<Label
   self == other or @precedes(other)
 }
 
+// The order that NOTES.md promises. It names each coordinate and each face, and calls none of the
+// code above, so that reordering Point's fields or Face's rows can't change it too.
 spec fn Shape.precedes<Label: Ordered, Mark: Ordered>(self, other: Shape<Label, Mark>) -> Bool {
   @cells.size == other.cells.size and any i in 0..@cells.size {
-    @cells[i].is_before(other.cells[i]) and every j in 0..i { @cells[j] == other.cells[j] }
+    @cells[i].precedes(other.cells[i]) and every j in 0..i { @cells[j] == other.cells[j] }
   }
+}
+
+spec fn Cell.precedes<Label: Ordered, Mark: Ordered>(self, other: Cell<Label, Mark>) -> Bool {
+  if @at.x != other.at.x { return @at.x < other.at.x }
+  if @at.y != other.at.y { return @at.y < other.at.y }
+  if @at.z != other.at.z { return @at.z < other.at.z }
+  if @label != other.label { return @label < other.label }
+  @marks.precedes(other.marks)
+}
+
+spec fn Marks.precedes<Mark: Ordered>(self, other: Marks<Mark>) -> Bool {
+  if @east != other.east { return Marks.mark_precedes(@east, other.east) }
+  if @west != other.west { return Marks.mark_precedes(@west, other.west) }
+  if @north != other.north { return Marks.mark_precedes(@north, other.north) }
+  if @south != other.south { return Marks.mark_precedes(@south, other.south) }
+  if @up != other.up { return Marks.mark_precedes(@up, other.up) }
+  Marks.mark_precedes(@down, other.down)
+}
+
+spec fn Marks.mark_precedes<Mark: Ordered>(first: Mark?, second: Mark?) -> Bool {
+  second is some(later) and if first is some(earlier) { earlier < later } else { true }
 }

@@ -48,6 +48,13 @@ pub data Point { x: Coordinate, y: Coordinate, z: Coordinate }
 
 Point is Ordered
 
+// A shape lists its cells in this order, so saved canonical forms depend on it.
+claim every a: Point {
+  every b: Point {
+    (a < b) == (a.x < b.x or (a.x == b.x and (a.y < b.y or (a.y == b.y and a.z < b.z))))
+  }
+}
+
 pub Point is Shown {
   fn text(self) -> Text { "({@x}, {@y}, {@z})" }
 }

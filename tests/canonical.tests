@@ -25,6 +25,57 @@ test "the first cell that differs decides, by position, label and then markings"
   ]
 }
 
+// Callers save canonical forms, so a change to any answer in these three tests would lose their
+// data.
+test "a saved die is still canonical" {
+  saved = Sample.new([
+    Cell {
+      at: origin,
+      label: 0,
+      marks: Marks { east: 1, west: 6, north: 2, south: 5, up: 3, down: 4 },
+    },
+  ])
+
+  expect saved.oriented(each(cubes_with_mirrors.turns)).canonical(cubes_with_mirrors) == saved
+}
+
+test "a single marking ends up on the last face that it can reach" {
+  cube = Sample.new([Cell { at: origin, label: 0, marks: Marks { east: -1 } }])
+  expect cube.canonical(cubes).cells[0].marks == Marks { down: -1 }
+  expect cube.canonical(squares).cells[0].marks == Marks { south: -1 }
+}
+
+test "a lower position beats a lower label" {
+  saved = Sample.new([
+    Cell { at: Point(0, 0), label: 9 },
+    Cell { at: Point(0, 1), label: 5 },
+    Cell { at: Point(1, 1), label: 1 },
+    Cell { at: Point(2, 1), label: 0 },
+    Cell { at: Point(1, 2), label: 0 },
+  ])
+
+  expect saved.oriented(each(squares.turns)).canonical(squares) == saved
+}
+
+test "the canonical form is the model's least orientation" (sketch: Sketch, allowed: MovesSketch) {
+  (shape, moves) = (sketch.shape(), allowed.moves())
+  expect model.rows(model.body(shape.canonical(moves)))
+    == model.canonical_rows(model.body(shape), moves.turns)
+}
+
+// With one cell, positions and labels always tie, so the markings have to decide.
+test "a single marked cube has the model's canonical form" (
+  marks: [samples.Kind?; 6],
+  allowed: MovesSketch,
+) {
+  [east, west, north, south, up, down] = marks
+  cube =
+    Sample.new([Cell { at: origin, label: 0, marks: Marks { east, west, north, south, up, down } }])
+  moves = allowed.moves()
+  expect model.rows(model.body(cube.canonical(moves)))
+    == model.canonical_rows(model.body(cube), moves.turns)
+}
+
 test "forms match just when the model can move one shape onto the other" (
   first: Sketch,
   second: Sketch?,

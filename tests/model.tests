@@ -1,5 +1,6 @@
 // A slow, plain version of the package. It calls none of the package's geometry: a turn is a
 // matrix that's read from the turn's text, and a marking is a point between two cells.
+import arrays
 import orientations { Face, Moves, Point, Pose, Side, Turn }
 import ./samples { Sample }
 
@@ -55,6 +56,36 @@ pub fn orientations_of(points: Body, turns: [Turn]) -> List<Body> {
 pub fn is_shift_of(a: Body, b: Body) -> Bool {
   start = centers(a).first() else return b.is_empty()
   centers(b).any(end => shifted(a, add(end, start, -1)) == b)
+}
+
+// A cell's x, y and z, its label, and its markings in the order that NOTES.md gives. A blank face
+// is an empty list, which comes first.
+pub type Row = (Vector, Int, List<List<Int>>)
+
+pub fn rows(points: Body) -> List<Row> {
+  centers(points)
+    .sorted()
+    .map(
+      center => (
+        center,
+        points[center],
+        directions.map(direction => as_list(points.get(add(center, direction)))),
+      )
+    )
+}
+
+fn as_list(mark: Int?) -> List<Int> {
+  if mark is some(value) { [value] } else { [] }
+}
+
+// Writes out each turn of the body with its low corner at the origin, and returns the least.
+pub fn canonical_rows(points: Body, turns: [Turn]) -> List<Row> {
+  turns.map(turn => rows(at_origin(turned(points, turn)))).sorted()[0]
+}
+
+fn at_origin(points: Body) -> Body {
+  low = arrays.map([0, 1, 2], axis => centers(points).map(at => at[axis]).min() else 0)
+  shifted(points, add([0, 0, 0], low, -1))
 }
 
 // Tries every shift that could bring two samples together, and returns where the piece can lie.
