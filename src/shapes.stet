@@ -86,6 +86,9 @@ pub fn Shape.relabeled<Label, Mark, NewLabel: Key + Copy + Owned, NewMark: Key +
 
 // Returns the cell at a position.
 pub fn Shape.get(self, at: Point) -> read Cell<Label, Mark>? {
+  claim (result is none) == @cells.all(cell => cell.at != at)
+  claim if result is some(found) { found.at == at and @cells.has(found) }
+
   cell = try @cells.get(@cells.partition_point(each => each.at < at))
   if cell.at == at { cell } else { none }
 }

@@ -1,7 +1,7 @@
 // A slow, plain version of the package. It calls none of the package's geometry: a turn is a
 // matrix that's read from the turn's text, and a marking is a point between two cells.
 import arrays
-import orientations { Face, Moves, Point, Pose, Side, Turn }
+import orientations { Contact, Face, Moves, Point, Pose, Side, Turn }
 import ./samples { Sample }
 
 pub type Vector = [Int; 3]
@@ -125,6 +125,24 @@ fn meets(fixed: Body, placed: Body, fits: fn(Side<Int, Int>, Side<Int, Int>) -> 
   }
 
   touches
+}
+
+// Returns each pair of sides that are pressed together.
+pub fn contacts(ours: Body, theirs: Body) -> List<Contact<Int, Int>> {
+  var found = List<Contact<Int, Int>>()
+  for center in centers(ours) {
+    for i, direction in directions {
+      neighbor = add(center, direction, 4)
+      if not theirs.has(neighbor) { continue }
+      found.push(Contact { ours: side(ours, center, i), theirs: side(theirs, neighbor, i ^ 1) })
+    }
+  }
+
+  found
+}
+
+pub fn overlaps(ours: Body, theirs: Body) -> Bool {
+  centers(ours).any(center => theirs.has(center))
 }
 
 fn side(points: Body, center: Vector, direction: Int) -> Side<Int, Int> {
