@@ -40,6 +40,17 @@ pub fn Shape.new(cells: [Cell<Label, Mark>]) -> Shape<Label, Mark> fails ShapeEr
   claim succeeds == Shape.can_have(cells)
   claim if succeeds { is_permutation(result.cells, cells) }
 
+  // The failure says what's wrong.
+  claim (fails :out_of_range) == any cell in cells { not is_near(cell.at, origin) }
+  claim if fails :too_wide {
+    any a in cells {
+      any b in cells { not is_near(a.at, b.at) }
+    }
+  }
+
+  claim if fails :overlap(at) { cells.count(cell => cell.at == at) >= 2 }
+  claim never fails :not_flat
+
   if not cells.all(cell => is_in_range(cell.at)) { fail :out_of_range }
   if Cell.bounds_of(cells) is some(box) and not is_in_range(box.high.minus(box.low)) {
     fail :too_wide
@@ -60,11 +71,21 @@ pub fn Shape.new(cells: [Cell<Label, Mark>]) -> Shape<Label, Mark> fails ShapeEr
 
 // Makes a shape whose cells all have one label and no markings.
 pub fn Shape.filled(points: [Point], label: Label) -> Shape<Label, Mark> fails ShapeError {
+  spec wanted = points.map(at => Cell<Label, Mark> { at, label, marks: Marks {} })
+  claim succeeds == Shape.can_have(wanted)
+  claim if succeeds { is_permutation(result.cells, wanted) }
+
   Shape.new(points.map(at => Cell<Label, Mark> { at, label }))
 }
 
 // Returns one shape with the cells of both. They needn't touch.
 pub fn Shape.joined(self, other: Shape<Label, Mark>) -> Shape<Label, Mark> fails ShapeError {
+  // Every cell is kept whole, with its label and markings.
+  claim if succeeds { is_permutation(result.cells, @cells + other.cells) }
+  claim succeeds == every ours in @cells {
+    every theirs in other.cells { ours.at != theirs.at and is_near(ours.at, theirs.at) }
+  }
+
   Shape.new(@cells + other.cells)
 }
 
@@ -75,6 +96,15 @@ pub fn Shape.relabeled<Label, Mark, NewLabel: Key + Copy + Owned, NewMark: Key +
   new_label: fn(Label) -> NewLabel,
   new_mark: fn(Mark) -> NewMark,
 ) -> Shape<NewLabel, NewMark> {
+  claim result.cells.size == @cells.size
+  claim every i, cell in @cells {
+    result.cells[i].at == cell.at
+      and result.cells[i].label == new_label(cell.label)
+      and every face: Face {
+        result.cells[i].marks.on(face) == cell.marks.on(face).map(new_mark)
+      }
+  }
+
   Shape {
     cells: @cells.map(cell => Cell {
       at: cell.at,
@@ -104,7 +134,12 @@ pub fn Shape.has(self, at: Point) -> Bool {
 pub data Bounds { low: Point, high: Point }
 
 // Returns the smallest box that holds the shape, or none if it has no cells.
-pub fn Shape.bounds(self) -> Bounds? { Cell.bounds_of(@cells) }
+pub fn Shape.bounds(self) -> Bounds? {
+  claim (result is none) == @cells.is_empty()
+  claim if result is some(box) { Cell.just_fit_in(@cells, box) }
+
+  Cell.bounds_of(@cells)
+}
 
 fn Cell.bounds_of(cells: [Cell<Label, Mark>]) -> Bounds? {
   claim (result is none) == cells.is_empty()

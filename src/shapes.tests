@@ -43,3 +43,18 @@ test "the bounds are the smallest box around the cells" {
   expect shape.bounds() == Bounds { low: Point(-2, -4, 1), high: Point(3, 5, 9) }
   expect Letters.new([]).bounds() is none
 }
+
+test "two shapes can be too far apart to join" {
+  (west, east) =
+    (Letters.filled([Point(-1, 0)], 'a'), Letters.filled([Point(max_distance, 0)], 'a'))
+  expect west.joined(east) fails :too_wide
+}
+
+// The other tests and the claims take the limit from the code, and this takes it from README.md.
+expect max_distance == 10.pow(18)
+
+test "each failure has its own message" {
+  expect "{ShapeError.out_of_range}" == "a cell is more than 1000000000000000000 from the origin"
+  expect "{ShapeError.too_wide}" == "two cells are more than 1000000000000000000 apart"
+  expect "{ShapeError.not_flat}" == "a square isn't in the plane z = 0"
+}
