@@ -6,22 +6,17 @@ part of orientations
 proof fn Shape.surfaces_decide(
   self,
   piece: Shape<Label, Mark>,
-  placed: Shape<Label, Mark>,
   shift: Point,
   fixed: [Side<Label, Mark>],
   moving: [Side<Label, Mark>],
   grid: Grid,
   fits: pure fn(Side<Label, Mark>, Side<Label, Mark>) -> Bool,
 ) {
-  require piece.moves_onto(placed, Pose { shift })
   require @has_surface(fixed, grid), piece.has_surface(moving, grid)
-  claim @meets(placed, grid, fits)
+  claim @meets_after(piece, Pose { shift }, grid, fits)
     == (not @overlaps_after(piece, shift) and Side.fit_after(fixed, moving, shift, fits))
 
   prove every cell in piece.cells { cell.marks.turned(Turn.identity()) == cell.marks }
-  prove @overlaps_after(piece, shift) == any a in @cells {
-    any b in placed.cells { a.at == b.at }
-  }
 
   if @overlaps_after(piece, shift) { return }
 
@@ -35,8 +30,45 @@ proof fn Shape.surfaces_decide(
     }
   }
 
-  prove if Side.fit_after(fixed, moving, shift, fits) { @meets(placed, grid, fits) }
-  prove if @meets(placed, grid, fits) { Side.fit_after(fixed, moving, shift, fits) }
+  prove if Side.fit_after(fixed, moving, shift, fits) {
+    @meets_after(piece, Pose { shift }, grid, fits)
+  }
+
+  prove if @meets_after(piece, Pose { shift }, grid, fits) {
+    Side.fit_after(fixed, moving, shift, fits)
+  }
+}
+
+// Where the moved piece is in range, `meets_after` says the same as `meets`.
+proof fn Shape.meets_once_moved(
+  self,
+  piece: Shape<Label, Mark>,
+  placed: Shape<Label, Mark>,
+  pose: Pose,
+  grid: Grid,
+  fits: pure fn(Side<Label, Mark>, Side<Label, Mark>) -> Bool,
+) {
+  require piece.moves_onto(placed, pose)
+  claim @meets(placed, grid, fits) == @meets_after(piece, pose, grid, fits)
+
+  prove every a in @cells {
+    every b in piece.cells {
+      every c in placed.cells {
+        every face: Face {
+          if b.moves_onto(c, pose) {
+            are_neighbors(a.at, c.at, face, grid)
+                == (grid.meets_at(face) and b.lands_beside(a, face, pose))
+              and if b.lands_beside(a, face, pose) {
+                c.side(face.opposite()) == b.side_beside(a, face, pose.turn)
+              }
+          }
+        }
+      }
+    }
+  }
+
+  prove if @meets(placed, grid, fits) { @meets_after(piece, pose, grid, fits) }
+  prove if @meets_after(piece, pose, grid, fits) { @meets(placed, grid, fits) }
 }
 
 proof fn Shape.orientation_and_corner_decide(

@@ -31,6 +31,21 @@ pub fn Shape.placements(
   claim (fails :not_flat)
     == (moves.grid == :squares and (@cells + piece.cells).any(cell => cell.at.z != 0))
 
+  // Otherwise it fails just when a placement that it should list is out of range.
+  claim if not fails :not_flat {
+    if (any turn in moves.turns { @meets_out_of_range(piece, turn, moves.grid, fits) }) {
+      fails :out_of_range
+    } else {
+      succeeds
+    }
+  }
+
+  // So shapes that are nowhere near the limit are never refused for their range, whatever their
+  // size.
+  claim if @is_within(max_distance / 4) and piece.is_within(max_distance / 4) {
+    never fails :out_of_range
+  }
+
   if moves.grid == :squares and not (@is_flat() and piece.is_flat()) { fail :not_flat }
   if piece.cells.is_empty() { return [] }
 
@@ -38,6 +53,10 @@ pub fn Shape.placements(
   orientations = piece.orientations(moves)
   var poses = List<Pose>()
   for done, turned in orientations {
+    invariant every i in 0..done {
+      not @meets_out_of_range(orientations[i].shape, Turn.identity(), moves.grid, fits)
+    }
+
     invariant every placed: Shape<Label, Mark> {
       piece.times_listed(placed, poses) == Int(
         orientations[..done].any(earlier => earlier.shape == placed.oriented(Turn.identity()))
@@ -46,6 +65,7 @@ pub fn Shape.placements(
     }
 
     corners = @fitting_corners(surface, turned.shape, moves.grid, fits)
+    proof @orienting_keeps_out_of_range(piece, turned.pose.turn, moves.grid, fits)
     poses.append(piece.poses_at(turned, corners))
   }
 
@@ -54,6 +74,10 @@ pub fn Shape.placements(
       == orientations.any(found => found.shape == placed.oriented(Turn.identity()))
   } by {
     piece.can_become_its_orientations(placed, moves)
+  }
+
+  prove every turn in moves.turns { not @meets_out_of_range(piece, turn, moves.grid, fits) } by {
+    @orienting_keeps_out_of_range(piece, turn, moves.grid, fits)
   }
 
   poses
@@ -68,6 +92,7 @@ fn Shape.poses_at(self, turned: Orientation<Label, Mark>, corners: [Point]) -> L
   proved require turned.pose == @pose_at_origin(turned.pose.turn)
     and turned.shape == @oriented(turned.pose.turn)
   claim succeeds or fails :out_of_range
+  claim succeeds == every corner in corners { turned.shape.stays_in_range(Pose { shift: corner }) }
   claim if succeeds {
     every pose in result { pose.turn == turned.pose.turn and @stays_in_range(pose) }
   }
@@ -82,6 +107,7 @@ fn Shape.poses_at(self, turned: Orientation<Label, Mark>, corners: [Point]) -> L
   box = @bounds() else panic("a piece with no cells has no placements")
   var poses = List<Pose>()
   for done, corner in corners {
+    invariant every i in 0..done { turned.shape.stays_in_range(Pose { shift: corners[i] }) }
     invariant every pose in poses { pose.turn == turned.pose.turn and @stays_in_range(pose) }
     invariant every placed: Shape<Label, Mark> {
       @times_listed(placed, poses) == Int(
@@ -90,6 +116,7 @@ fn Shape.poses_at(self, turned: Orientation<Label, Mark>, corners: [Point]) -> L
     }
 
     pose = Pose { turn: turned.pose.turn, shift: turned.pose.shift.plus(corner) }
+    proof @orienting_keeps_range(pose, corner)
     if not (is_in_range(pose.point(box.low)) and is_in_range(pose.point(box.high))) {
       fail :out_of_range
     }
@@ -130,6 +157,74 @@ pub spec fn Shape.meets(
         }
       }
     }
+}
+
+// After this turn, some shift makes the piece meet this shape, with a cell that's out of range.
+pub spec fn Shape.meets_out_of_range(
+  self,
+  piece: Shape<Label, Mark>,
+  turn: Turn,
+  grid: Grid,
+  fits: pure fn(Side<Label, Mark>, Side<Label, Mark>) -> Bool,
+) -> Bool {
+  any shift: Point {
+    @meets_after(piece, Pose { turn, shift }, grid, fits)
+      and not piece.stays_in_range(Pose { turn, shift })
+  }
+}
+
+// This is `meets` for a piece that's still to be moved, since no Shape is out of range.
+spec fn Shape.meets_after(
+  self,
+  piece: Shape<Label, Mark>,
+  pose: Pose,
+  grid: Grid,
+  fits: pure fn(Side<Label, Mark>, Side<Label, Mark>) -> Bool,
+) -> Bool {
+  (every a in @cells {
+    every b in piece.cells { not is_sum(a.at, pose.turn.point(b.at), pose.shift) }
+  })
+    and (any a in @cells {
+      any b in piece.cells {
+        any face: Face { grid.meets_at(face) and b.lands_beside(a, face, pose) }
+      }
+    })
+    and every a in @cells {
+      every b in piece.cells {
+        every face: Face {
+          if grid.meets_at(face) and b.lands_beside(a, face, pose) {
+            fits(a.side(face), b.side_beside(a, face, pose.turn))
+          }
+        }
+      }
+    }
+}
+
+// Each cell of a shape is near the origin. Saying so here shows that `plus` can't overflow.
+spec fn Cell.lands_beside(self, fixed: Cell<Label, Mark>, face: Face, pose: Pose) -> Bool {
+  is_near(fixed.at, origin) and is_sum(fixed.at.plus(face.step()), pose.turn.point(@at), pose.shift)
+}
+
+spec fn Cell.side_beside(
+  self,
+  fixed: Cell<Label, Mark>,
+  face: Face,
+  turn: Turn,
+) -> Side<Label, Mark> {
+  Side {
+    at: fixed.at.plus(face.step()),
+    face: face.opposite(),
+    label: @label,
+    mark: @marks.turned(turn).on(face.opposite()),
+  }
+}
+
+spec fn Shape.is_within(self, distance: Int) -> Bool {
+  every cell in @cells { cell.at.is_within(distance) }
+}
+
+spec fn Point.is_within(self, distance: Int) -> Bool {
+  -distance <= @x <= distance and -distance <= @y <= distance and -distance <= @z <= distance
 }
 
 spec fn are_neighbors(from: Point, to: Point, face: Face, grid: Grid) -> Bool {

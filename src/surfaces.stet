@@ -15,6 +15,10 @@ fn Shape.fitting_corners(
 ) -> List<Point> {
   proved require @has_surface(surface, grid) and piece.is_at_origin()
   claim result.all_distinct(corner => corner)
+  claim every shift: Point {
+    result.has(shift) == @meets_after(piece, Pose { shift }, grid, fits)
+  }
+
   claim every placed: Shape<Label, Mark> {
     if placed.oriented(Turn.identity()) == piece {
       result.has(placed.corner()) == @meets(placed, grid, fits)
@@ -23,13 +27,19 @@ fn Shape.fitting_corners(
 
   moving = piece.surface(grid)
   corners = Side.fitting_shifts(surface, moving, @overlapping_shifts(piece), fits)
+  prove every shift: Point {
+    corners.has(shift) == @meets_after(piece, Pose { shift }, grid, fits)
+  } by {
+    @surfaces_decide(piece, shift, surface, moving, grid, fits)
+  }
+
   prove every placed: Shape<Label, Mark> {
     if placed.oriented(Turn.identity()) == piece {
       corners.has(placed.corner()) == @meets(placed, grid, fits)
     }
   } by {
     placed.is_shifted_to_its_corner()
-    @surfaces_decide(piece, placed, placed.corner(), surface, moving, grid, fits)
+    @meets_once_moved(piece, placed, Pose { shift: placed.corner() }, grid, fits)
   }
 
   corners

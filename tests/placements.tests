@@ -71,6 +71,28 @@ test "the space between cells costs nothing, and the edge of the range is report
   ) fails :out_of_range
 }
 
+test "thousands of placements in one orientation are all listed" {
+  plate = plain(List.filled_by(60 * 60, i => Point(i / 60, i % 60)))
+  poses = plate.placements(plain([origin]), cubes, always_fits)
+  expect poses.size == 2 * 60 * 60 + 4 * 60 and Set.of(poses).size == poses.size
+}
+
+test "at the edge of the range, only a placement that fits can be too far" {
+  turn = each(cubes.turns)
+  (edge, one) = (plain([turn.point(Point(max_distance, 0))]), plain([origin]))
+  outward = turn.face(:east)
+  expect edge.placements(one, cubes, (ours, _) => ours.face != outward).size == 5
+  expect edge.placements(one, cubes, (ours, _) => ours.face == outward) fails :out_of_range
+}
+
+test "a piece can be brought from one end of the range to the other" {
+  turn = each(cubes.turns)
+  fixed = plain([turn.point(Point(max_distance - 2, 0))])
+  domino = plain([Point(-max_distance, -max_distance), Point(1 - max_distance, -max_distance)])
+  poses = fixed.placements(domino, cubes, always_fits)
+  expect poses.size == 30 and poses.all(pose => fixed.contacts(domino.moved(pose)).size == 1)
+}
+
 // Between them, these read every field of both sides, and some treat the two sides differently.
 type FaceTest = anything | same_marks | rising_labels | marked_piece | by_position
 
