@@ -120,3 +120,17 @@ proof fn Shape.one_place_at_origin(
 
   same_members_sorted(a.cells, b.cells, (first, second) => first.at < second.at)
 }
+
+// After a given turn, only one shift puts a shape onto another.
+proof fn Shape.turn_decides_shift(self, other: Shape<Label, Mark>, a: Pose, b: Pose) {
+  require not @cells.is_empty(), a.turn == b.turn, @moves_onto(other, a), @moves_onto(other, b)
+  claim a == b
+
+  back = other.pose_at_origin(Turn.identity())
+  target = other.oriented(Turn.identity())
+  prove any to in other.cells { @cells[0].moves_onto(to, a) }
+  prove any to in other.cells { @cells[0].moves_onto(to, b) }
+  @poses_compose(other, target, a, back, a.then(back))
+  @poses_compose(other, target, b, back, b.then(back))
+  @one_place_at_origin(target, target, a.then(back), b.then(back))
+}

@@ -39,9 +39,13 @@ pub fn Shape.orientations(self, moves: Moves) -> List<Orientation<Label, Mark>> 
   }
 
   claim result.all_distinct(found => found.shape)
+  claim result.size > 0 and result[0].pose.turn == Turn.identity()
 
   var distinct = List<Orientation<Label, Mark>>()
-  for turn in moves.turns {
+  for done, turn in moves.turns {
+    invariant (done == 0) == distinct.is_empty()
+    invariant distinct.is_empty() or distinct[0].pose.turn == Turn.identity()
+
     shape = @oriented(turn)
     if distinct.all(found => found.shape != shape) {
       distinct.push(Orientation { pose: @pose_at_origin(turn), shape })
@@ -57,11 +61,12 @@ pub fn Shape.poses_onto(self, other: Shape<Label, Mark>, moves: Moves) -> List<P
   claim every pose in result { moves.turns.has(pose.turn) and @moves_onto(other, pose) }
   claim every pose: Pose {
     if moves.turns.has(pose.turn) and @moves_onto(other, pose) {
-      result.any(found => found.turn == pose.turn)
+      result.any(found => found.turn == pose.turn and (found == pose or @cells.is_empty()))
     }
   }
 
   claim result.all_distinct(pose => pose.turn)
+  claim if self == other { result.size > 0 and result[0] == Pose {} }
   claim result.size == moves.turns.count(turn => @oriented(turn) == other.oriented(Turn.identity()))
 
   target = other.oriented(Turn.identity())
@@ -79,12 +84,31 @@ pub fn Shape.poses_onto(self, other: Shape<Label, Mark>, moves: Moves) -> List<P
     @moving_keeps_orientations(other, pose, Turn.identity())
   }
 
+  prove every pose: Pose {
+    every found in poses {
+      if found.turn == pose.turn and @moves_onto(other, pose) and not @cells.is_empty() {
+        found == pose
+      }
+    }
+  } by {
+    @turn_decides_shift(other, found, pose)
+  }
+
   poses
 }
 
 // Returns the allowed poses that leave the shape as it is. The first is the identity.
 pub fn Shape.symmetries(self, moves: Moves) -> List<Pose> {
   claim every pose in result { moves.turns.has(pose.turn) and @moves_onto(self, pose) }
+  claim result.all_distinct(pose => pose.turn)
+  claim result.size > 0 and result[0] == Pose {}
+
+  // None is left out. Every shift leaves an empty shape as it is, so that gets one for each turn.
+  claim every pose: Pose {
+    if moves.turns.has(pose.turn) and @moves_onto(self, pose) {
+      result.any(found => found.turn == pose.turn and (found == pose or @cells.is_empty()))
+    }
+  }
 
   @poses_onto(self, moves)
 }

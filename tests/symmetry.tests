@@ -43,6 +43,20 @@ test "orientations agree with the model" (sketch: Sketch, allowed: MovesSketch) 
   expect found.size * shape.symmetries(moves).size == moves.turns.size
 }
 
+test "the identity comes first" (sketch: Sketch, allowed: MovesSketch) {
+  (shape, moves) = (sketch.shape(), allowed.moves())
+  expect moves.turns[0] == Turn.identity()
+  expect shape.orientations(moves)[0].pose.turn == Turn.identity()
+  expect shape.symmetries(moves)[0] == Pose {}
+}
+
+test "symmetries agree with the model" (sketch: Sketch, allowed: MovesSketch) {
+  (shape, moves) = (sketch.shape(), allowed.moves())
+  (found, body) = (shape.symmetries(moves), model.body(shape))
+  expect found.map(pose => pose.turn) == model.turns_onto(body, body, moves.turns)
+  expect found.all(pose => model.posed(body, pose) == body)
+}
+
 test "the poses from one shape onto another agree with the model" (
   sketch: Sketch,
   turn: Turn,
