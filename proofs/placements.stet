@@ -30,6 +30,20 @@ proof fn Shape.surfaces_decide(
     }
   }
 
+  // Without this step, the search for the next one only just succeeds.
+  prove every a in @cells {
+    every b in piece.cells {
+      every face: Face {
+        if grid.meets_at(face) and b.lands_beside(a, face, Pose { shift }) {
+          moving.has(b.side(face.opposite()))
+            and b.side(face.opposite()).touches(fixed, shift)
+            and (fits(a.side(face), b.side_beside(a, face, Turn.identity()))
+              or b.side(face.opposite()).clashes(fixed, shift, fits))
+        }
+      }
+    }
+  }
+
   prove if Side.fit_after(fixed, moving, shift, fits) {
     @meets_after(piece, Pose { shift }, grid, fits)
   }

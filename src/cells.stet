@@ -24,6 +24,18 @@ pub fn Marks.on(self, face: Face) -> Mark? {
   }
 }
 
+// Most claims read markings through `on`, so this ties it to the fields that callers write.
+claim every marks: Marks<Int> {
+  marks == Marks {
+    east: marks.on(:east),
+    west: marks.on(:west),
+    north: marks.on(:north),
+    south: marks.on(:south),
+    up: marks.on(:up),
+    down: marks.on(:down),
+  }
+}
+
 fn Marks.map<Mark, NewMark: Key + Copy + Owned>(
   self,
   new_mark: fn(Mark) -> NewMark,

@@ -11,6 +11,10 @@ pub data Side<Label: Key + Copy + Owned, Mark: Key + Copy + Owned> {
 }
 
 pub fn Cell.side(self, face: Face) -> Side<Label, Mark> {
+  // The claims about contacts and placements are in terms of this, so they can't check it.
+  claim result.at == @at and result.face == face
+  claim result.label == @label and result.mark == @marks.on(face)
+
   Side { at: @at, face, label: @label, mark: @marks.on(face) }
 }
 

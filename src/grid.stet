@@ -78,3 +78,20 @@ pub fn Point.along(self, direction: Face) -> Coordinate {
     :down => -@z
   }
 }
+
+// A step is one cell along the face's axis, in the direction that its row gives.
+claim every face: Face {
+  length = if face.is_positive { 1 } else { -1 }
+  face.step() == match face.axis {
+    :x => Point(length, 0, 0)
+    :y => Point(0, length, 0)
+    :z => Point(0, 0, length)
+  }
+}
+
+// The distance along a direction is the dot product with its step.
+claim every point: Point {
+  every face: Face {
+    point.along(face) == point.x * face.step().x + point.y * face.step().y + point.z * face.step().z
+  }
+}

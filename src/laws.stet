@@ -31,3 +31,18 @@ pub proof fn Shape.canonical_forms_match<Label: Ordered, Mark: Ordered>(
     @shared_orientation_gives_pose(other, a, b, moves)
   }
 }
+
+// Two poses in a row move each point and face as their composition does, unless its shift
+// overflows.
+pub proof fn Pose.then_does_both(self, next: Pose, start: Point, middle: Point, end: Point) {
+  require @takes(start, middle), next.takes(middle, end)
+  claim if @then(next) returns both {
+    both.takes(start, end) and both.turn == @turn.then(next.turn)
+  }
+}
+
+// A pose's inverse takes each point and face back.
+pub proof fn Pose.inverse_undoes(self, start: Point, end: Point) {
+  require @takes(start, end)
+  claim @inverse().takes(end, start) and @inverse().turn == @turn.inverse()
+}

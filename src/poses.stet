@@ -24,6 +24,7 @@ pub fn Pose.inverse(self) -> Pose {
 pub fn Shape.moved(self, pose: Pose) -> Shape<Label, Mark> fails ShapeError {
   claim succeeds == @stays_in_range(pose)
   claim if succeeds { @moves_onto(result, pose) }
+  claim succeeds or fails :out_of_range
 
   // Testing the shift first keeps the sums from overflowing.
   is_shift_possible = Face.all.all(face => pose.shift.along(face) <= 2 * max_distance)
@@ -91,6 +92,11 @@ spec fn Cell.moves_onto(self, other: Cell<Label, Mark>, pose: Pose) -> Bool {
   is_sum(other.at, pose.turn.point(@at), pose.shift)
     and other.label == @label
     and other.marks == @marks.turned(pose.turn)
+}
+
+// The pose takes one point to the other. Unlike `point`, this has exact sums.
+pub spec fn Pose.takes(self, from: Point, to: Point) -> Bool {
+  is_sum(to, @turn.point(from), @shift)
 }
 
 spec fn is_sum(sum: Point, a: Point, b: Point) -> Bool {

@@ -24,6 +24,14 @@ pub fn Turn.identity() -> Turn { Turn { to_east: :east, to_north: :north, to_up:
 // Returns some quarter turns about an axis. They are counterclockwise as seen from its positive
 // end, or clockwise if the number is negative.
 pub fn Turn.about(axis: Axis, quarters: Int = 1) -> Turn {
+  claim every p: Point {
+    result.point(p) == match axis {
+      :x => Point(p.x, spun(p.y, p.z, quarters).0, spun(p.y, p.z, quarters).1)
+      :y => Point(spun(p.z, p.x, quarters).1, p.y, spun(p.z, p.x, quarters).0)
+      :z => Point(spun(p.x, p.y, quarters).0, spun(p.x, p.y, quarters).1, p.z)
+    }
+  }
+
   quarter = match axis {
     :x => Turn { to_east: :east, to_north: :down, to_up: :north }
     :y => Turn { to_east: :up, to_north: :north, to_up: :west }
@@ -37,6 +45,10 @@ pub fn Turn.about(axis: Axis, quarters: Int = 1) -> Turn {
 
 // Returns the mirror that reverses one axis.
 pub fn Turn.mirror(axis: Axis) -> Turn {
+  claim every face: Face {
+    result.face(face) == if face.axis == axis { face.opposite() } else { face }
+  }
+
   match axis {
     :x => Turn { to_east: :west, to_north: :north, to_up: :up }
     :y => Turn { to_east: :east, to_north: :south, to_up: :up }
@@ -95,9 +107,26 @@ pub fn Turn.inverse(self) -> Turn {
 
 // Says whether the turn swaps left and right hands, which no real rotation can do.
 pub fn Turn.is_mirrored(self) -> Bool {
+  claim result != is_right_handed(@face(:east).step(), @face(:north).step(), @face(:up).step())
+
   swaps_axes = Int(@to_north.axis) != (Int(@to_east.axis) + 1) % 3
   reversed_axes = [@to_east, @to_north, @to_up].count(face => not face.is_positive)
   swaps_axes != (reversed_axes % 2 == 1)
+}
+
+// Where some counterclockwise quarter turns take a point of a plane.
+spec fn spun(right: Int, up: Int, quarters: Int) -> (Int, Int) {
+  match quarters.floor_mod(4) {
+    0 => (right, up)
+    1 => (-up, right)
+    2 => (-right, -up)
+    else => (up, -right)
+  }
+}
+
+// The third direction is the cross product of the first two.
+spec fn is_right_handed(a: Point, b: Point, c: Point) -> Bool {
+  c.x == a.y * b.z - a.z * b.y and c.y == a.z * b.x - a.x * b.z and c.z == a.x * b.y - a.y * b.x
 }
 
 // The identity moves nothing.
@@ -106,4 +135,13 @@ claim every point: Point { Turn.identity().point(point) == point }
 // Faces and points turn together, so a face still looks at the same neighbor afterward.
 claim every turn: Turn {
   every face: Face { turn.face(face).step() == turn.point(face.step()) }
+}
+
+// A point is as far along each face as before, wherever that face now looks.
+claim every turn: Turn {
+  every point: Point {
+    every face: Face {
+      turn.point(point).along(turn.face(face)) == point.along(face)
+    }
+  }
 }
