@@ -15,6 +15,8 @@ pub type Moves { pub readonly grid: Grid, pub readonly turns: List<Turn> }
   claim every first in @turns {
     every second in @turns { @turns.has(first.then(second)) }
   }
+  // No turn stands squares on their edges.
+  claim @grid == :cubes or keep_squares_flat(@turns)
 
 // The 24 rotations of a cube.
 pub const cubes: Moves = generate(:cubes, [Turn.about(:z), Turn.about(:x)])
@@ -44,6 +46,13 @@ pub fn Moves.generated_by(grid: Grid, generators: [Turn]) -> Moves fails LeavesP
     result.grid == grid and every turn in generators { result.turns.has(turn) }
   }
 
+  // Nothing more is allowed than has to be: any group that has the generators has all these turns.
+  claim if succeeds {
+    every group: Moves {
+      if group.has_all(generators) { group.has_all(result.turns) }
+    }
+  }
+
   if grid == :squares and generators.first_where(each => each.face(:up).axis != :z) is some(turn) {
     fail LeavesPlane { turn }
   }
@@ -52,7 +61,12 @@ pub fn Moves.generated_by(grid: Grid, generators: [Turn]) -> Moves fails LeavesP
 }
 
 fn generate(grid: Grid, generators: [Turn]) -> Moves {
+  proved require grid == :cubes or keep_squares_flat(generators)
   claim result.grid == grid and every turn in generators { result.turns.has(turn) }
+  claim every group: Moves {
+    if group.has_all(generators) { group.has_all(result.turns) }
+  }
+
   claim terminates
 
   var turns: List<Turn> = [Turn.identity()]
@@ -63,6 +77,11 @@ fn generate(grid: Grid, generators: [Turn]) -> Moves {
   while done < turns.size {
     decreases 6 * 6 * 6 - done
     invariant turns.size <= 6 * 6 * 6 by { turns_are_few(turns) }
+    invariant grid == :cubes or keep_squares_flat(turns)
+    invariant every group: Moves {
+      if group.has_all(generators) { group.has_all(turns) }
+    }
+
     invariant every i in 0..done { turns.has(turns[i].inverse()) }
     invariant every i in 0..done {
       every j in 0..done { turns.has(turns[i].then(turns[j])) }
@@ -80,6 +99,11 @@ fn add_combinations(edit turns: List<Turn>, index: Size) {
   require index < turns.size
   claim (old turns).is_prefix_of(turns)
   claim if (old turns).all_distinct(turn => turn) { turns.all_distinct(turn => turn) }
+  claim if keep_squares_flat(old turns) { keep_squares_flat(turns) }
+  claim every group: Moves {
+    if group.has_all(old turns) { group.has_all(turns) }
+  }
+
   claim turns.has(turns[index].inverse())
   claim every i in 0..=index {
     turns.has(turns[index].then(turns[i])) and turns.has(turns[i].then(turns[index]))
@@ -88,6 +112,11 @@ fn add_combinations(edit turns: List<Turn>, index: Size) {
   newest = turns[index]
   turns.push_unique(newest.inverse())
   for earlier in 0..index + 1 {
+    invariant if keep_squares_flat(old turns) { keep_squares_flat(turns) }
+    invariant every group: Moves {
+      if group.has_all(old turns) { group.has_all(turns) }
+    }
+
     invariant every i in 0..earlier {
       turns.has(newest.then((old turns)[i])) and turns.has((old turns)[i].then(newest))
     }
@@ -95,6 +124,14 @@ fn add_combinations(edit turns: List<Turn>, index: Size) {
     turns.push_unique(newest.then(turns[earlier]))
     turns.push_unique(turns[earlier].then(newest))
   }
+}
+
+spec fn Moves.has_all(self, turns: [Turn]) -> Bool {
+  every turn in turns { @turns.has(turn) }
+}
+
+spec fn keep_squares_flat(turns: [Turn]) -> Bool {
+  every turn in turns { turn.face(:up).axis == :z }
 }
 
 // A turn is three faces, so it can be numbered by three digits in base 6.

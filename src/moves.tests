@@ -33,3 +33,20 @@ test "adding one generator at a time finds every group of turns" {
 
   expect groups.size == 98
 }
+
+test "one generator allows just its own repeats" {
+  generator = each(cubes_with_mirrors.turns)
+  var repeats = Set<Turn>(), turn = generator
+  while not repeats.has(turn) {
+    repeats.add(turn)
+    turn = turn.then(generator)
+  }
+
+  expect Set.of(Moves.generated_by(:cubes, [generator]).turns) == repeats
+}
+
+test "a refusal names the turn that would stand squares on edge" {
+  expect Moves.generated_by(:squares, [Turn.about(:z), Turn.about(:y)]) fails LeavesPlane {
+    turn: Turn { to_east: :up, to_north: :north, to_up: :west },
+  }
+}
