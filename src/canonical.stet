@@ -7,6 +7,8 @@ part of orientations
 // Variants have no `<`, so use `relabeled` on those first.
 pub fn Shape.canonical<Label: Ordered, Mark: Ordered>(self, moves: Moves) -> Shape<Label, Mark> {
   claim @has_least(result, moves)
+  claim never panics
+  claim terminates
 
   @least_orientation(moves).shape
 }
@@ -14,6 +16,8 @@ pub fn Shape.canonical<Label: Ordered, Mark: Ordered>(self, moves: Moves) -> Sha
 // Returns a pose that takes the shape to its canonical form.
 pub fn Shape.canonical_pose<Label: Ordered, Mark: Ordered>(self, moves: Moves) -> Pose {
   claim moves.turns.has(result.turn) and @moves_onto(@canonical(moves), result)
+  claim never panics
+  claim terminates
 
   @least_orientation(moves).pose
 }

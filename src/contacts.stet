@@ -34,6 +34,8 @@ pub fn Shape.contacts(self, other: Shape<Label, Mark>) -> List<Contact<Label, Ma
 
   claim every contact in result { contact.is_between(@cells, other.cells) }
   claim result.all_distinct(contact => contact)
+  claim never panics
+  claim terminates
 
   var contacts = List<Contact<Label, Mark>>()
   for done, theirs in other.cells {
@@ -76,6 +78,9 @@ pub fn Shape.overlaps(self, other: Shape<Label, Mark>) -> Bool {
   claim result == any ours in @cells {
     any theirs in other.cells { ours.at == theirs.at }
   }
+
+  claim never panics
+  claim terminates
 
   other.cells.any(cell => @has(cell.at))
 }

@@ -53,6 +53,9 @@ pub fn Moves.generated_by(grid: Grid, generators: [Turn]) -> Moves fails LeavesP
     }
   }
 
+  claim never panics
+  claim terminates
+
   if grid == :squares and generators.first_where(each => each.face(:up).axis != :z) is some(turn) {
     fail LeavesPlane { turn }
   }

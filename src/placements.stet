@@ -46,6 +46,9 @@ pub fn Shape.placements(
     never fails :out_of_range
   }
 
+  claim never panics
+  claim terminates
+
   if moves.grid == :squares and not (@is_flat() and piece.is_flat()) { fail :not_flat }
   if piece.cells.is_empty() { return [] }
 
@@ -65,6 +68,10 @@ pub fn Shape.placements(
     }
 
     corners = @fitting_corners(surface, turned.shape, moves.grid, fits)
+    prove every corner in corners { corner.is_within(2 * max_distance + 1) } by {
+      @meeting_limits_shift(turned.shape, Pose { shift: corner }, moves.grid, fits)
+    }
+
     proof @orienting_keeps_out_of_range(piece, turned.pose.turn, moves.grid, fits)
     poses.append(piece.poses_at(turned, corners))
   }
@@ -91,6 +98,7 @@ fn Shape.poses_at(self, turned: Orientation<Label, Mark>, corners: [Point]) -> L
   proved require not @cells.is_empty() and corners.all_distinct(corner => corner)
   proved require turned.pose == @pose_at_origin(turned.pose.turn)
     and turned.shape == @oriented(turned.pose.turn)
+  proved require every corner in corners { corner.is_within(2 * max_distance + 1) }
   claim succeeds or fails :out_of_range
   claim succeeds == every corner in corners { turned.shape.stays_in_range(Pose { shift: corner }) }
   claim if succeeds {

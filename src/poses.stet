@@ -25,6 +25,8 @@ pub fn Shape.moved(self, pose: Pose) -> Shape<Label, Mark> fails ShapeError {
   claim succeeds == @stays_in_range(pose)
   claim if succeeds { @moves_onto(result, pose) }
   claim succeeds or fails :out_of_range
+  claim never panics
+  claim terminates
 
   // Testing the shift first keeps the sums from overflowing.
   is_shift_possible = Face.all.all(face => pose.shift.along(face) <= 2 * max_distance)

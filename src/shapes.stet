@@ -50,6 +50,8 @@ pub fn Shape.new(cells: [Cell<Label, Mark>]) -> Shape<Label, Mark> fails ShapeEr
 
   claim if fails :overlap(at) { cells.count(cell => cell.at == at) >= 2 }
   claim never fails :not_flat
+  claim never panics
+  claim terminates
 
   if not cells.all(cell => is_in_range(cell.at)) { fail :out_of_range }
   if Cell.bounds_of(cells) is some(box) and not is_in_range(box.high.minus(box.low)) {
@@ -74,6 +76,8 @@ pub fn Shape.filled(points: [Point], label: Label) -> Shape<Label, Mark> fails S
   spec wanted = points.map(at => Cell<Label, Mark> { at, label, marks: Marks {} })
   claim succeeds == Shape.can_have(wanted)
   claim if succeeds { is_permutation(result.cells, wanted) }
+  claim never panics
+  claim terminates
 
   Shape.new(points.map(at => Cell<Label, Mark> { at, label }))
 }
@@ -85,6 +89,9 @@ pub fn Shape.joined(self, other: Shape<Label, Mark>) -> Shape<Label, Mark> fails
   claim succeeds == every ours in @cells {
     every theirs in other.cells { ours.at != theirs.at and is_near(ours.at, theirs.at) }
   }
+
+  claim never panics
+  claim terminates
 
   Shape.new(@cells + other.cells)
 }
@@ -105,6 +112,9 @@ pub fn Shape.relabeled<Label, Mark, NewLabel: Key + Copy + Owned, NewMark: Key +
       }
   }
 
+  claim never panics
+  claim terminates
+
   Shape {
     cells: @cells.map(cell => Cell {
       at: cell.at,
@@ -118,6 +128,8 @@ pub fn Shape.relabeled<Label, Mark, NewLabel: Key + Copy + Owned, NewMark: Key +
 pub fn Shape.get(self, at: Point) -> read Cell<Label, Mark>? {
   claim (result is none) == @cells.all(cell => cell.at != at)
   claim if result is some(found) { found.at == at and @cells.has(found) }
+  claim never panics
+  claim terminates
 
   cell = try @cells.get(@cells.partition_point(each => each.at < at))
   if cell.at == at { cell } else { none }
@@ -126,6 +138,8 @@ pub fn Shape.get(self, at: Point) -> read Cell<Label, Mark>? {
 // Says whether there's a cell at a position.
 pub fn Shape.has(self, at: Point) -> Bool {
   claim result == @cells.any(cell => cell.at == at)
+  claim never panics
+  claim terminates
 
   @get(at) is not none
 }
@@ -137,6 +151,8 @@ pub data Bounds { low: Point, high: Point }
 pub fn Shape.bounds(self) -> Bounds? {
   claim (result is none) == @cells.is_empty()
   claim if result is some(box) { Cell.just_fit_in(@cells, box) }
+  claim never panics
+  claim terminates
 
   Cell.bounds_of(@cells)
 }

@@ -40,6 +40,8 @@ pub fn Shape.orientations(self, moves: Moves) -> List<Orientation<Label, Mark>> 
 
   claim result.all_distinct(found => found.shape)
   claim result.size > 0 and result[0].pose.turn == Turn.identity()
+  claim never panics
+  claim terminates
 
   var distinct = List<Orientation<Label, Mark>>()
   for done, turn in moves.turns {
@@ -68,6 +70,8 @@ pub fn Shape.poses_onto(self, other: Shape<Label, Mark>, moves: Moves) -> List<P
   claim result.all_distinct(pose => pose.turn)
   claim if self == other { result.size > 0 and result[0] == Pose {} }
   claim result.size == moves.turns.count(turn => @oriented(turn) == other.oriented(Turn.identity()))
+  claim never panics
+  claim terminates
 
   target = other.oriented(Turn.identity())
   target_shift = other.pose_at_origin(Turn.identity()).shift
@@ -109,6 +113,9 @@ pub fn Shape.symmetries(self, moves: Moves) -> List<Pose> {
       result.any(found => found.turn == pose.turn and (found == pose or @cells.is_empty()))
     }
   }
+
+  claim never panics
+  claim terminates
 
   @poses_onto(self, moves)
 }
