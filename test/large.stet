@@ -1,0 +1,46 @@
+// Runs the package at the sizes that README.md gives. The generated tests only reach a few cells.
+import orientations { Cell, Marks, Point, Pose, Shape, Turn, cubes }
+
+type Block = Shape<Int, Int>
+data Wrong { what: Text }
+
+fn check(what: Str, holds: Bool) {
+  if not holds {
+    Log.line("wrong: {what}")
+    fail Wrong { what }
+  }
+}
+
+// Each cell has its own label, so a block has no symmetry. Its low corner has the least.
+fn block(side: Int) -> Block {
+  Block.new(List.filled_by(side * side * side, i => Cell<Int, Int> {
+    at: Point(i / (side * side), i / side % side, i % side),
+    label: i,
+    marks: Marks { up: 1 },
+  }))
+}
+
+fn check_a_million_cells() {
+  lower = block(100)
+  turned = lower.moved(Pose { turn: Turn.about(:x).then(Turn.about(:y)), shift: Point(7, -9, 3) })
+  check("the canonical form", turned.canonical(cubes) == lower)
+
+  upper = lower.moved(Pose { shift: Point(0, 0, 100) })
+  check("the contacts", lower.contacts(upper).size == 100 * 100)
+
+  tower = lower.joined(upper)
+  check("the joined cells", tower.cells.count(cell => cell.marks.up == 1) == 2_000_000)
+}
+
+// On each of six sides, two faces of 10 by 10 can overlap in 19 by 19 ways.
+fn check_placements() {
+  piece = block(10)
+  poses = piece.placements(piece, cubes, (_, _) => true)
+  check("the number of placements", poses.size == 24 * 6 * 19 * 19)
+  check("the repeated placements", Set.of(poses).size == poses.size)
+}
+
+fn main() {
+  check_a_million_cells()
+  check_placements()
+}
