@@ -52,7 +52,7 @@ test "nothing touches a shape that has no cells" {
 }
 
 test "squares outside the plane are refused" {
-  (flat, raised) = (plain([origin]), plain([origin, Point(0, 0, 1)]))
+  (flat, raised) = (plain([origin]), plain([origin, Point(0, 0, each(-1, 1))]))
   expect flat.placements(raised, squares, always_fits) fails :not_flat
   expect raised.placements(flat, squares, always_fits) fails :not_flat
 }
