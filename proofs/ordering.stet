@@ -16,6 +16,8 @@ proof fn Shape.moving_keeps_least<Label: Ordered, Mark: Ordered>(
   claim ours == theirs
 
   prove moves.turns.has(pose.turn.inverse())
+
+  // Each orientation of the moved shape is one of the original's, and then the other way around.
   prove every turn in moves.turns { ours.is_at_most(moved.oriented(turn)) } by {
     @moving_keeps_orientations(moved, pose, turn)
     prove moves.turns.has(pose.turn.then(turn))

@@ -81,6 +81,7 @@ proof fn Shape.meets_once_moved(
     }
   }
 
+  // Each direction follows from pairing each cell with where it lands.
   prove if @meets(placed, grid, fits) { @meets_after(piece, pose, grid, fits) }
   prove if @meets_after(piece, pose, grid, fits) { @meets(placed, grid, fits) }
 }

@@ -39,20 +39,11 @@ pub fn Shape.contacts(self, other: Shape<Label, Mark>) -> List<Contact<Label, Ma
 
   var contacts = List<Contact<Label, Mark>>()
   for done, theirs in other.cells {
-    invariant every i in 0..done {
-      every face: Face { @lists_contact(other.cells[i], face, contacts) }
-    }
-
-    invariant every contact in contacts { contact.is_between(@cells, other.cells) }
     invariant every contact in contacts {
       any i in 0..done { contact.theirs.at == other.cells[i].at }
     }
 
-    invariant contacts.all_distinct(contact => contact)
-
-    spec earlier = contacts
     for faces_done, face in Face.all {
-      invariant earlier.is_prefix_of(contacts)
       invariant every tried: Face {
         if Int(tried) < faces_done { @lists_contact(theirs, tried, contacts) }
       }

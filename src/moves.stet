@@ -80,11 +80,6 @@ fn generate(grid: Grid, generators: [Turn]) -> Moves {
   while done < turns.size {
     decreases 6 * 6 * 6 - done
     invariant turns.size <= 6 * 6 * 6 by { turns_are_few(turns) }
-    invariant grid == :cubes or keep_squares_flat(turns)
-    invariant every group: Moves {
-      if group.has_all(generators) { group.has_all(turns) }
-    }
-
     invariant every i in 0..done { turns.has(turns[i].inverse()) }
     invariant every i in 0..done {
       every j in 0..done { turns.has(turns[i].then(turns[j])) }

@@ -83,6 +83,7 @@ pub fn Shape.placements(
     piece.can_become_its_orientations(placed, moves)
   }
 
+  // Each allowed turn gives one of the orientations, and none of those went out of range.
   prove every turn in moves.turns { not @meets_out_of_range(piece, turn, moves.grid, fits) } by {
     @orienting_keeps_out_of_range(piece, turn, moves.grid, fits)
   }
