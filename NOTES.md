@@ -8,10 +8,10 @@
 
 ## Rules that must always hold
 1. Turns are exact. Two turns in a row do what their composition does, and a turn's inverse undoes it.
-2. Moving a shape loses nothing. Each label stays with its cell, and each marking with its face.
+2. Moving or joining shapes loses nothing. Each label stays with its cell, and each marking with its face.
 3. Two shapes share a canonical form exactly when an allowed turn and a shift make them identical.
 4. Distinct orientations times symmetries equals the number of allowed turns.
-5. Every listed placement touches, doesn't overlap, and passes my face test at all contacts.
+5. Every listed placement touches, doesn't overlap, and passes the caller's face test at all contacts.
 6. No placement is listed twice, and none is left out.
 
 ## Other rules
@@ -21,4 +21,5 @@
 - The identity comes first in a `Moves`, in `orientations` and in `symmetries`.
 - `squares_with_mirrors` keeps a square's top on top. To turn tiles over, generate the moves from `Turn.about(:z)` and `Turn.about(:x, 2)`.
 - `placements` refuses squares that aren't at z = 0, and `Moves.generated_by` refuses a turn that would stand squares on edge.
+- If a placement that fits would be out of range, `placements` fails as a whole, and doesn't just leave that one out. One that doesn't fit can't make it fail.
 - A shape with no cells has one orientation, one symmetry for each turn, and no placements.

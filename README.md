@@ -66,17 +66,24 @@ A cell can be up to 10^18 from the origin and from its shape's other cells, alon
 Empty space costs nothing. `canonical` sorts the cells once for each turn, which took 2 s for a million cells. `placements` looks at each pair of cells in each orientation. With 24 orientations, it took 3 ms for blocks of 1,000 and 9 cells, 0.2 s for two of 1,000, and 10 s for two of 8,000.
 
 ## What's proved
-- Two turns in a row move every point and face as their composition does, and an inverse undoes its turn. Every `Moves` is a group, with no turn listed twice.
-- Moving a shape loses and adds no cell. Each label stays with its cell, and each marking with its face.
-- Two shapes share a canonical form exactly when an allowed turn and a shift make them identical, and `canonical_pose` leads to that form.
-- `orientations` lists each orientation once, and `symmetries` only poses that change nothing. Their sizes multiply to the number of allowed turns.
-- If `placements` succeeds, each of its poses is allowed, touches, doesn't overlap, and passes your face test at all contacts. Every such placement is listed exactly once.
+- **Turns.** Two turns in a row move every point and face as their composition does, and an inverse undoes its turn. The same holds of poses. `about` turns counterclockwise, `mirror` reverses one axis, and `is_mirrored` says whether a turn changes hands.
+- **Moves.** Every `Moves` is a group, with the identity first and no turn listed twice, and none stands squares on edge. `generated_by` gives the smallest group that has your turns.
+- **Building.** `new`, `filled` and `joined` keep every cell, with its label and markings. They fail just when two cells share a position or a limit is passed. `relabeled` replaces each label and marking in its place. `get` and `has` find a cell just where there is one, and `bounds` is the smallest box.
+- **Moving.** Moving a shape loses and adds no cell. Each label stays with its cell, and each marking with its face. It fails just when a cell would be out of range.
+- **Canonical forms.** Two shapes share one exactly when an allowed turn and a shift make them identical, and `canonical_pose` leads to it. It's the least orientation in the order that NOTES.md gives, so saved forms stay valid.
+- **Symmetry.** `orientations` lists each orientation once, and `symmetries` each allowed pose that changes nothing. Both start with the identity, and their sizes multiply to the number of allowed turns. `poses_onto` lists each allowed pose that makes two shapes identical. For an empty shape, which any shift suits, those two list one pose for each turn.
+- **Contacts.** `contacts` lists each pair of faces that are pressed together once, and nothing else. `overlaps` is true just when two cells share a position.
+- **Placements.** Each pose that `placements` returns is allowed, touches, doesn't overlap, and passes your face test at all contacts. Every such placement is listed exactly once. It fails just when squares aren't at z = 0, or when such a placement is out of range.
+- **No panics.** The calls in the table of shapes, and `generated_by`, always end and never panic, if the same is true of the functions that you pass them.
 
-The proofs about shapes are checked for Int labels and markings, with any face test, and for the demo's own calls. They cover the calls that return.
+Where the proofs stop:
+- The proofs about shapes are checked for Int labels and markings, with any face test and any relabeling that has no effects, and for the demo's own calls. They aren't checked for every type.
+- They assume that memory and time don't run out, and take std's claims as given.
+- Arithmetic on bare Points and Poses is checked for overflow at run time. What's proved of it covers the calls that return.
 
 These are only tested:
-- Which way `about` and `mirror` turn, `is_mirrored`, and that a `Moves` has no more turns than it should.
-- That `placements` fails with `:out_of_range` only at the edge of the range.
-- `contacts`, `joined`, `relabeled`, which cell `get` returns, and composing and inverting poses.
+- That the four standard `Moves` have the right turns and grid. Each is tried with all 48 turns.
+- That the limit is 10^18. The proofs use whatever `max_distance` is.
+- Other types of label and marking, and the text of turns, points and failures.
 
-The tests also compare the package with a slow model, and with the published counts of polyominoes and polycubes.
+The tests also compare the package with a slow model, with canonical forms that are written out, and with the published counts of polyominoes and polycubes. test/large.stet checks the answers for a million cells, and for the placements of two blocks of 1,000. No test checks the times above.
