@@ -1,6 +1,5 @@
 // A slow, plain version of the package. It calls none of the package's geometry: a turn is a
 // matrix that's read from the turn's text, and a marking is a point between two cells.
-import arrays
 import orientations { Contact, Face, Moves, Point, Pose, Side, Turn }
 import ./samples { Sample }
 
@@ -84,8 +83,8 @@ pub fn canonical_rows(points: Body, turns: [Turn]) -> List<Row> {
 }
 
 fn at_origin(points: Body) -> Body {
-  low = arrays.map([0, 1, 2], axis => centers(points).map(at => at[axis]).min() else 0)
-  shifted(points, add([0, 0, 0], low, -1))
+  low = [0, 1, 2].map(axis => centers(points).map(at => at[axis]).min() else 0)
+  shifted(points, [-low[0], -low[1], -low[2]])
 }
 
 // Tries every shift that could bring two samples together, and returns where the piece can lie.
