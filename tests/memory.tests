@@ -1,5 +1,5 @@
 // A search that finds few placements mustn't need memory for every pair of cells.
-import orientations { Cell, Marks, Point, Side, cubes }
+import orientations { Cell, Marks, Moves, Point, Pose, Side, Turn, cubes }
 import tasks
 import ./samples { Sample }
 
@@ -25,4 +25,41 @@ test "two long rods are plugged together in a few megabytes" {
   )
 
   expect poses.size == 3
+}
+
+// Each has 216 cells.
+table Form | width: Int | depth: Int {
+  rod      | 216        | 1
+  plate    | 18         | 12
+  block    | 6          | 6
+}
+
+fn Form.points(self, spacing: Int) -> List<Point> {
+  List.filled_by(
+    216,
+    i => Point(
+      i % @width * spacing,
+      i / @width % @depth * spacing,
+      i / (@width * @depth) * spacing,
+    ),
+  )
+}
+
+// If the spacings differ, each pair of cells has a shift of its own.
+test "memory follows the number of cells, however thin or scattered the shapes are" {
+  fixed = with_one_plug(each(Form.all).points(each(1, 1000)))
+  piece = with_one_plug(each(Form.all).points(each(1, 2))).oriented(Turn.about(:x, 2))
+  upright = Moves.generated_by(:cubes, [Turn.about(:z)])
+  bytes_per_cell = 4096
+  poses = tasks.isolated(
+    limits: tasks.Limits { memory: bytes_per_cell * (fixed.cells.size + piece.cells.size) },
+    () => fixed.placements(piece, upright, plugs_meet),
+  )
+
+  // The plugs decide the shift, so there's only one pose to try for each turn.
+  plug = piece.cells.first_where(cell => cell.marks.up == 1) else panic("no plug")
+  expected = upright.turns
+    .map(turn => Pose { turn, shift: Point(0, 0, -1).minus(turn.point(plug.at)) })
+    .filter(pose => fixed.contacts(piece.moved(pose)).size == 1)
+  expect poses == expected and not poses.is_empty()
 }
