@@ -21,5 +21,6 @@
 - The identity comes first in a `Moves`, in `orientations` and in `symmetries`.
 - `squares_with_mirrors` keeps a square's top on top. To turn tiles over, generate the moves from `Turn.about(:z)` and `Turn.about(:x, 2)`.
 - `placements` refuses squares that aren't at z = 0, and `Moves.generated_by` refuses a turn that would stand squares on edge.
+- `placements` may ask the face test about a contact twice, and about the contacts of a pose that it then drops for overlapping.
 - If a placement that fits would be out of range, `placements` fails as a whole, and doesn't just leave that one out. One that doesn't fit can't make it fail.
 - A shape with no cells has one orientation, one symmetry for each turn, and no placements.

@@ -63,7 +63,18 @@ Make a `Turn` with `Turn.identity()`, `Turn.about(axis, quarters)` or `Turn.mirr
 ## Sizes
 A cell can be up to 10^18 from the origin and from its shape's other cells, along each axis. A call that would put one farther fails. Arithmetic on bare Points and Poses panics if it overflows, as an Int's does.
 
-Empty space costs nothing. `canonical` sorts the cells once for each turn, which took 2 s for a million cells. `placements` looks at each pair of cells in each orientation. With 24 orientations, it took 3 ms for blocks of 1,000 and 9 cells, 0.2 s for two of 1,000, and 10 s for two of 8,000.
+No call searches empty space. `canonical` sorts the cells once for each turn, which took 2 s for a million cells.
+
+`placements` looks at each pair of cells, and each pair of uncovered faces, in each orientation of the piece. So thin or scattered shapes take longer than solid ones. It holds all of those orientations at once, so make the smaller shape the piece. For one orientation at a time, it also holds each shift at which some contact passes `fits`, even if another contact rules it out. These were measured with 24 orientations:
+
+| Shapes | What fits | Placements | Time | Memory |
+|-|-|-|-|-|
+| Blocks of 1,000 and 9 cells | Anything | 5,520 | 3 ms | Under 15 MB |
+| Two blocks of 1,000 | Anything | 51,984 | 0.3 s | Under 15 MB |
+| Two blocks of 8,000 | Anything | 219,024 | 18 s | 30 MB |
+| Two rods of 1,000 | Anything | 32 million | 13 s | 1.1 GB |
+| Two rods of 8,000 | One face of each | 3 | 60 s | 23 MB |
+| Two strips of 2 by 4,000 | One row of faces on each | 8,001 | 90 s | 1.6 GB |
 
 ## What's proved
 - **Turns.** Two turns in a row move every point and face as their composition does, and an inverse undoes its turn. The same holds of poses. `about` turns counterclockwise, `mirror` reverses one axis, and `is_mirrored` says whether a turn changes hands.

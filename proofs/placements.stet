@@ -174,6 +174,19 @@ spec fn Side.clashes(
   }
 }
 
+spec fn Side.presses(
+  self,
+  fixed: [Side<Label, Mark>],
+  shift: Point,
+  is_wanted: pure fn(Point, Side<Label, Mark>, Side<Label, Mark>) -> Bool,
+) -> Bool {
+  any ours in fixed {
+    is_near(ours.at, origin)
+      and ours.is_met_by(self, shift)
+      and is_wanted(shift, ours, Side { ..self, at: ours.at.plus(ours.face.step()) })
+  }
+}
+
 spec fn Side.is_met_by(self, other: Side<Label, Mark>, shift: Point) -> Bool {
   step = @face.step()
   @face == other.face.opposite()

@@ -1,7 +1,7 @@
 // Finding the shifts that put one shape against another, by comparing their surfaces.
 //
-// Two faces that look at each other are pressed together by just one shift. So one pass over those
-// pairs finds each shift that touches, and all of its contacts, with no search of the empty space.
+// Two faces that look at each other are pressed together by just one shift. So those pairs give
+// each shift that touches, and all of its contacts, with no search of the empty space.
 
 part of orientations
 
@@ -26,7 +26,7 @@ fn Shape.fitting_corners(
   }
 
   moving = piece.surface(grid)
-  corners = Side.fitting_shifts(surface, moving, @overlapping_shifts(piece), fits)
+  corners = @fitting_shifts(piece, surface, moving, fits)
   prove every shift: Point {
     corners.has(shift) == @meets_after(piece, Pose { shift }, grid, fits)
   } by {
@@ -69,64 +69,84 @@ fn Shape.bare_sides(self, face: Face) -> List<Side<Label, Mark>> {
 
 fn Grid.meets_at(self, face: Face) -> Bool { self == :cubes or face.axis != :z }
 
-// Returns the shifts that put a cell of the piece on a cell of this shape.
-fn Shape.overlapping_shifts(self, piece: Shape<Label, Mark>) -> Set<Point> {
-  claim every shift: Point { result.has(shift) == @overlaps_after(piece, shift) }
-
-  var shifts = Set<Point>()
-  for ours in @cells {
-    for theirs in piece.cells { shifts.add(ours.at.minus(theirs.at)) }
-  }
-
-  shifts
-}
-
 // Returns the shifts that press a moving side against a fixed one, apart from those that overlap or
 // that make a contact which doesn't fit.
-fn Side.fitting_shifts(
+fn Shape.fitting_shifts(
+  self,
+  piece: Shape<Label, Mark>,
   fixed: [Side<Label, Mark>],
   moving: [Side<Label, Mark>],
-  overlapping: Set<Point>,
   fits: pure fn(Side<Label, Mark>, Side<Label, Mark>) -> Bool,
 ) -> List<Point> {
   proved require every side in fixed { is_near(side.at, origin) }
   claim result.all_distinct(shift => shift)
   claim every shift: Point {
-    result.has(shift) == (not overlapping.has(shift) and Side.fit_after(fixed, moving, shift, fits))
+    result.has(shift)
+      == (not @overlaps_after(piece, shift) and Side.fit_after(fixed, moving, shift, fits))
   }
 
-  var touching = Set<Point>(), refused = Set<Point>()
+  // Thin or scattered shapes have a different shift for almost every pair of cells, which would be
+  // too many to store. So clashes and overlaps are only looked for where some contact fits.
+  candidates = Side.pressing_shifts(fixed, moving, (_, ours, theirs) => fits(ours, theirs))
+  if candidates.is_empty() { return [] }
+
+  clashing = Side.pressing_shifts(
+    fixed,
+    moving,
+    (shift, ours, theirs) => candidates.has(shift) and not fits(ours, theirs),
+  )
+
+  overlapping = @overlapping_shifts(piece, candidates)
+  candidates.keys().filter(shift => not clashing.has(shift) and not overlapping.has(shift))
+}
+
+// Returns those of the candidates that put a cell of the piece on a cell of this shape.
+fn Shape.overlapping_shifts(self, piece: Shape<Label, Mark>, candidates: Set<Point>) -> Set<Point> {
+  claim every shift: Point {
+    result.has(shift) == (candidates.has(shift) and @overlaps_after(piece, shift))
+  }
+
+  var shifts = Set<Point>()
+  for ours in @cells {
+    for theirs in piece.cells {
+      shift = ours.at.minus(theirs.at)
+      if candidates.has(shift) { shifts.add(shift) }
+    }
+  }
+
+  shifts
+}
+
+// Returns the shifts that press a moving side against a fixed one, in a contact that's wanted.
+// `is_wanted` gets the shift, the fixed side, and the moving side as it would be after the shift.
+fn Side.pressing_shifts(
+  fixed: [Side<Label, Mark>],
+  moving: [Side<Label, Mark>],
+  is_wanted: pure fn(Point, Side<Label, Mark>, Side<Label, Mark>) -> Bool,
+) -> Set<Point> {
+  proved require every side in fixed { is_near(side.at, origin) }
+  claim every shift: Point {
+    result.has(shift) == any theirs in moving { theirs.presses(fixed, shift, is_wanted) }
+  }
+
+  var shifts = Set<Point>()
   for i, theirs in moving {
     invariant every shift: Point {
-      if overlapping.has(shift) {
-        not touching.has(shift)
-      } else {
-        touching.has(shift) == (any k in 0..i { moving[k].touches(fixed, shift) })
-          and refused.has(shift) == (any k in 0..i { moving[k].clashes(fixed, shift, fits) })
-      }
+      shifts.has(shift) == any k in 0..i { moving[k].presses(fixed, shift, is_wanted) }
     }
 
-    spec was_touching = touching
-    spec was_refused = refused
+    spec earlier = shifts
     for j, ours in fixed {
       invariant every shift: Point {
-        if overlapping.has(shift) {
-          not touching.has(shift)
-        } else {
-          touching.has(shift) == (was_touching.has(shift) or theirs.touches(fixed[..j], shift))
-            and refused.has(shift)
-              == (was_refused.has(shift) or theirs.clashes(fixed[..j], shift, fits))
-        }
+        shifts.has(shift) == (earlier.has(shift) or theirs.presses(fixed[..j], shift, is_wanted))
       }
 
       if ours.face != theirs.face.opposite() { continue }
       at = ours.at.plus(ours.face.step())
       shift = at.minus(theirs.at)
-      if overlapping.has(shift) { continue }
-      touching.add(shift)
-      if not fits(ours, Side { ..theirs, at }) { refused.add(shift) }
+      if is_wanted(shift, ours, Side { ..theirs, at }) { shifts.add(shift) }
     }
   }
 
-  touching.difference(refused).keys()
+  shifts
 }
