@@ -1,0 +1,60 @@
+#!/bin/sh
+# Checks that a program which imports the package can rely on its claims. That program proves them
+# again for its own types, without the saved proofs in proofs/found/. This takes a few minutes.
+set -eu
+
+package=$(cd "$(dirname "$0")/.." && pwd)
+folder=$(mktemp -d)
+trap 'rm -rf "$folder"' EXIT
+
+stet new "$folder/kit" tool empty >/dev/null
+cd "$folder/kit"
+stet add "$package" blocks/orientations >/dev/null
+
+cat >src/main.stet <<'END'
+import blocks/orientations { Moves, Pose, Shape, cubes, squares }
+
+fn is_same<T: Key + Copy + Owned + Ordered>(a: Shape<T, T>, b: Shape<T, T>, moves: Moves) -> Bool {
+  claim result == a.can_become(b, moves)
+  claim never panics
+
+  proof a.canonical_forms_match(b, moves)
+  a.canonical(moves) == b.canonical(moves)
+}
+
+fn counts<T: Key + Copy + Owned>(shape: Shape<T, T>, moves: Moves) -> (Int, Int) {
+  claim result.0 * result.1 == moves.turns.size
+  claim never panics
+
+  proof shape.orientations_times_symmetries(moves)
+  (shape.orientations(moves).size, shape.symmetries(moves).size)
+}
+
+fn ways<T: Key + Copy + Owned>(base: Shape<T, T>, piece: Shape<T, T>, moves: Moves) -> List<Pose> {
+  claim if succeeds {
+    every placed: Shape<T, T> { piece.times_listed(placed, result) <= 1 }
+  }
+
+  claim never panics
+
+  base.placements(piece, moves, (ours, theirs) => ours.mark == theirs.mark)
+}
+
+pub fn with_plain_tiles(a: Shape<(), ()>, b: Shape<(), ()>) -> (Bool, (Int, Int), List<Pose>) {
+  (is_same(a, b, squares), counts(a, squares), ways(a, b, squares))
+}
+
+pub fn with_words(a: Shape<Text, Text>, b: Shape<Text, Text>) -> (Bool, (Int, Int), List<Pose>) {
+  (is_same(a, b, cubes), counts(a, cubes), ways(a, b, cubes))
+}
+
+pub type Plug = stud | socket | axle(Int)
+
+pub fn with_variants(a: Shape<Plug, Plug>, b: Shape<Plug, Plug>) -> ((Int, Int), List<Pose>) {
+  (counts(a, cubes), ways(a, b, cubes))
+}
+
+fn main() {}
+END
+
+stet prove
