@@ -88,7 +88,7 @@ No call searches empty space. `canonical` sorts the cells once for each turn, wh
 - **No panics.** The calls in the table of shapes, and `generated_by`, always end and never panic, if the same is true of the functions that you pass them.
 
 Where the proofs stop:
-- The proofs about shapes are checked for Int labels and markings, with any face test and any relabeling that has no effects, and for the demo's own calls. They aren't checked for every type.
+- The proofs about shapes are checked for Int labels and markings, with any face test and any relabeling that has no effects, and for the demo's own calls. They aren't checked for every type. If a claim of yours relies on one, your `stet prove` checks it for your types. slow/importer.sh does that for `()`, Text and a variant, so run it after changing a proof.
 - They assume that memory and time don't run out, and take std's claims as given.
 - Arithmetic on bare Points and Poses is checked for overflow at run time. What's proved of it covers the calls that return.
 

@@ -64,6 +64,10 @@ proof fn Shape.like_turns_stay_alike(self, a: Turn, b: Turn, next: Turn) {
 
 // The allowed turns that give the same orientation as this one.
 spec fn Shape.turns_like(self, turn: Turn, moves: Moves) -> [Turn] {
+  claim every other in result {
+    moves.turns.has(other) and @oriented(other) == @oriented(turn)
+  }
+
   moves.turns.filter(other => @oriented(other) == @oriented(turn))
 }
 

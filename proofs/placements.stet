@@ -44,12 +44,42 @@ proof fn Shape.surfaces_decide(
     }
   }
 
+  prove every theirs in moving {
+    if theirs.clashes(fixed, shift, fits) { not @meets_after(piece, Pose { shift }, grid, fits) }
+  } by {
+    @clash_prevents_meeting(piece, shift, fixed, theirs, grid, fits)
+  }
+
   prove if Side.fit_after(fixed, moving, shift, fits) {
     @meets_after(piece, Pose { shift }, grid, fits)
   }
 
   prove if @meets_after(piece, Pose { shift }, grid, fits) {
     Side.fit_after(fixed, moving, shift, fits)
+  }
+}
+
+// A clash between two sides is a contact between their cells that doesn't fit.
+proof fn Shape.clash_prevents_meeting(
+  self,
+  piece: Shape<Label, Mark>,
+  shift: Point,
+  fixed: [Side<Label, Mark>],
+  theirs: Side<Label, Mark>,
+  grid: Grid,
+  fits: pure fn(Side<Label, Mark>, Side<Label, Mark>) -> Bool,
+) {
+  require @has_surface(fixed, grid), theirs.clashes(fixed, shift, fits)
+  require any cell in piece.cells { theirs == cell.side(theirs.face) }
+  claim not @meets_after(piece, Pose { shift }, grid, fits)
+
+  face = theirs.face.opposite()
+  b = piece.cells.first_where(cell => theirs == cell.side(theirs.face)) else return
+  prove b.marks.turned(Turn.identity()) == b.marks
+  prove grid.meets_at(face)
+  prove any a in @cells {
+    b.lands_beside(a, face, Pose { shift })
+      and not fits(a.side(face), b.side_beside(a, face, Turn.identity()))
   }
 }
 

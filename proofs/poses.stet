@@ -112,13 +112,35 @@ proof fn Shape.one_place_at_origin(
   require @moves_onto(a, to_a), @moves_onto(b, to_b), a.is_at_origin(), b.is_at_origin()
   claim a == b and to_a == to_b
 
-  prove to_a.shift.x == to_b.shift.x
-  prove to_a.shift.y == to_b.shift.y
-  prove to_a.shift.z == to_b.shift.z
+  @shift_to_origin_is_least(a, b, to_a, to_b)
+  @shift_to_origin_is_least(b, a, to_b, to_a)
   prove every cell in a.cells { b.cells.has(cell) }
   prove every cell in b.cells { a.cells.has(cell) }
 
   same_members_sorted(a.cells, b.cells, (first, second) => first.at < second.at)
+}
+
+// With any smaller shift, the lowest cells of `a` would have a negative coordinate.
+proof fn Shape.shift_to_origin_is_least(
+  self,
+  a: Shape<Label, Mark>,
+  b: Shape<Label, Mark>,
+  to_a: Pose,
+  to_b: Pose,
+) {
+  require not @cells.is_empty(), to_a.turn == to_b.turn
+  require @moves_onto(a, to_a), @moves_onto(b, to_b), a.is_at_origin(), b.is_at_origin()
+  claim to_a.shift.x <= to_b.shift.x
+    and to_a.shift.y <= to_b.shift.y
+    and to_a.shift.z <= to_b.shift.z
+
+  prove every cell in a.cells {
+    cell.at.x + to_b.shift.x >= to_a.shift.x
+      and cell.at.y + to_b.shift.y >= to_a.shift.y
+      and cell.at.z + to_b.shift.z >= to_a.shift.z
+  }
+
+  prove any to in a.cells { @cells[0].moves_onto(to, to_a) }
 }
 
 // After a given turn, only one shift puts a shape onto another.

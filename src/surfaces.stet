@@ -79,6 +79,7 @@ fn Shape.fitting_shifts(
   fits: pure fn(Side<Label, Mark>, Side<Label, Mark>) -> Bool,
 ) -> List<Point> {
   proved require every side in fixed { is_near(side.at, origin) }
+  proved require every side in moving { is_near(side.at, origin) }
   claim result.all_distinct(shift => shift)
   claim every shift: Point {
     result.has(shift)
@@ -125,6 +126,7 @@ fn Side.pressing_shifts(
   is_wanted: pure fn(Point, Side<Label, Mark>, Side<Label, Mark>) -> Bool,
 ) -> Set<Point> {
   proved require every side in fixed { is_near(side.at, origin) }
+  proved require every side in moving { is_near(side.at, origin) }
   claim every shift: Point {
     result.has(shift) == any theirs in moving { theirs.presses(fixed, shift, is_wanted) }
   }
