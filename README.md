@@ -79,7 +79,7 @@ No call searches empty space. `canonical` sorts the cells once for each turn, wh
 ## What's proved
 - **Turns.** Two turns in a row move every point and face as their composition does, and an inverse undoes its turn. The same holds of poses. `about` turns counterclockwise, `mirror` reverses one axis, and `is_mirrored` says whether a turn changes hands.
 - **Moves.** Every `Moves` is a group, with the identity first and no turn listed twice, and none stands squares on edge. `generated_by` gives the smallest group that has your turns.
-- **Building.** `new`, `filled` and `joined` keep every cell, with its label and markings. They fail just when two cells share a position or a limit is passed. `relabeled` replaces each label and marking in its place. `get` and `has` find a cell just where there is one, and `bounds` is the smallest box.
+- **Building.** `new`, `filled` and `joined` keep every cell, with its label and markings. They fail just when two cells share a position or a limit is passed. If `new` or `joined` reports an overlap, it names such a position. `relabeled` replaces each label and marking in its place. `get` and `has` find a cell just where there is one, and `bounds` is the smallest box.
 - **Moving.** Moving a shape loses and adds no cell. Each label stays with its cell, and each marking with its face. It fails just when a cell would be out of range.
 - **Canonical forms.** Two shapes share one exactly when an allowed turn and a shift make them identical, and `canonical_pose` leads to it. It's the least orientation in the order that NOTES.md gives, so saved forms stay valid.
 - **Symmetry.** `orientations` lists each orientation once, and `symmetries` each allowed pose that changes nothing. Both start with the identity, and their sizes multiply to the number of allowed turns. `poses_onto` lists each allowed pose that makes two shapes identical. For an empty shape, which any shift suits, those two list one pose for each turn.

@@ -90,6 +90,15 @@ pub fn Shape.joined(self, other: Shape<Label, Mark>) -> Shape<Label, Mark> fails
     every theirs in other.cells { ours.at != theirs.at and is_near(ours.at, theirs.at) }
   }
 
+  // An overlap is reported at a place where both shapes have a cell.
+  claim if fails :overlap(at) { @has(at) and other.has(at) }
+  claim succeeds or fails :overlap(_) or fails :too_wide
+  claim if fails :too_wide {
+    any ours in @cells {
+      any theirs in other.cells { not is_near(ours.at, theirs.at) }
+    }
+  }
+
   claim never panics
   claim terminates
 

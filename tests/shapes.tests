@@ -14,7 +14,7 @@ test "joining agrees with the model" (first: Sketch, second: Sketch, gap: sample
   (ours, theirs) = (first.shape(), second.shape().moved(Pose { shift: Point(2 * gap, 0) }))
   (a, b) = (model.body(ours), model.body(theirs))
   if model.overlaps(a, b) {
-    expect ours.joined(theirs) fails :overlap(_)
+    expect ours.joined(theirs) fails :overlap(at) and ours.has(at) and theirs.has(at)
     return
   }
 
