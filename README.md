@@ -61,7 +61,7 @@ Make a `Turn` with `Turn.identity()`, `Turn.about(axis, quarters)` or `Turn.mirr
 | `Moves.generated_by(grid, turns)` | Any other group. `Moves.generated_by(:cubes, [Turn.about(:z)])` keeps bricks upright. |
 
 ## Sizes
-A cell can be up to 10^18 from the origin and from its shape's other cells, along each axis. A call that would put one farther fails. Arithmetic on bare Points and Poses panics if it overflows, as an Int's does.
+A cell can be up to 10^18 from the origin and from its shape's other cells, along each axis. A call that would put one farther fails. Arithmetic on bare Points and Poses panics if it overflows, as an Int's does. So does a coordinate that's the lowest Int, which has no mirror image.
 
 No call searches empty space. `canonical` sorts the cells once for each turn, which took 2 s for a million cells.
 
@@ -77,7 +77,7 @@ No call searches empty space. `canonical` sorts the cells once for each turn, wh
 | Two strips of 2 by 4,000 | One row of faces on each | 8,001 | 90 s | 1.6 GB |
 
 ## What's proved
-- **Turns.** Two turns in a row move every point and face as their composition does, and an inverse undoes its turn. The same holds of poses. `about` turns counterclockwise, `mirror` reverses one axis, and `is_mirrored` says whether a turn changes hands.
+- **Turns.** Two turns in a row move every point and face as their composition does, and an inverse undoes its turn. The same holds of poses, and composing two can't overflow if they take a cell that's in range to a place that is too. `about` turns counterclockwise, `mirror` reverses one axis, and `is_mirrored` says whether a turn changes hands.
 - **Moves.** Every `Moves` is a group, with the identity first and no turn listed twice, and none stands squares on edge. `generated_by` gives the smallest group that has your turns.
 - **Building.** `new`, `filled` and `joined` keep every cell, with its label and markings. They fail just when two cells share a position or a limit is passed. If `new` or `joined` reports an overlap, it names such a position. `relabeled` replaces each label and marking in its place. `get` and `has` find a cell just where there is one, and `bounds` is the smallest box.
 - **Moving.** Moving a shape loses and adds no cell. Each label stays with its cell, and each marking with its face. It fails just when a cell would be out of range.
@@ -90,7 +90,7 @@ No call searches empty space. `canonical` sorts the cells once for each turn, wh
 Where the proofs stop:
 - The proofs about shapes are checked for Int labels and markings, with any face test and any relabeling that has no effects, and for the demo's own calls. They aren't checked for every type. If a claim of yours relies on one, your `stet prove` checks it for your types. slow/importer.sh does that for `()`, Text and a variant, so run it after changing a proof.
 - They assume that memory and time don't run out, and take std's claims as given.
-- Arithmetic on bare Points and Poses is checked for overflow at run time. What's proved of it covers the calls that return.
+- Other arithmetic on bare Points and Poses is checked for overflow at run time. What's proved of it covers the calls that return.
 
 These are only tested:
 - That the four standard `Moves` have the right turns and grid. Each is tried with all 48 turns.

@@ -41,6 +41,13 @@ pub proof fn Pose.then_does_both(self, next: Pose, start: Point, middle: Point, 
   }
 }
 
+// That shift doesn't overflow if the two poses take a point that's in range to another that is.
+pub proof fn Pose.then_returns_in_range(self, next: Pose, start: Point, middle: Point, end: Point) {
+  require @takes(start, middle), next.takes(middle, end)
+  require is_near(start, origin), is_near(end, origin)
+  claim @then(next) returns _
+}
+
 // A pose's inverse takes each point and face back.
 pub proof fn Pose.inverse_undoes(self, start: Point, end: Point) {
   require @takes(start, end)

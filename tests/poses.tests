@@ -37,3 +37,13 @@ test "a shape can cross the whole range, but not leave it" {
   too_far = each(-1, 2 * max_distance + 1, Int.max_value(), -Int.max_value())
   expect shape.moved(Pose { shift: turn.point(Point(too_far, 0)) }) fails :out_of_range
 }
+
+test "poses that cross the whole range compose and invert" {
+  corner = Point(max_distance, max_distance, max_distance)
+  shape = Sample.filled([corner], 0)
+  across = Pose { shift: corner.plus(corner) }.inverse()
+  turn = each(orientations.cubes_with_mirrors.turns)
+  back = Pose { turn, shift: corner.plus(turn.point(corner)) }
+  expect shape.moved(across).moved(back) == shape
+  expect shape.moved(across.then(back)) == shape
+}
