@@ -78,7 +78,7 @@ No call searches empty space. `canonical` sorts the cells once for each turn, wh
 
 ## What's proved
 - **Turns.** Two turns in a row move every point and face as their composition does, and an inverse undoes its turn. The same holds of poses, and composing two can't overflow if they take a cell that's in range to a place that is too. `about` turns counterclockwise, `mirror` reverses one axis, and `is_mirrored` says whether a turn changes hands.
-- **Moves.** Every `Moves` is a group, with the identity first and no turn listed twice, and none stands squares on edge. `generated_by` gives the smallest group that has your turns.
+- **Moves.** Every `Moves` is a group, with the identity first and no turn listed twice, and none stands squares on edge. `generated_by` gives the smallest group that has your turns. The four standard `Moves` have the right grid, and just their 24, 48, 4 or 8 turns.
 - **Building.** `new`, `filled` and `joined` keep every cell, with its label and markings. They fail just when two cells share a position or a limit is passed. If `new` or `joined` reports an overlap, it names such a position. `relabeled` replaces each label and marking in its place. `get` and `has` find a cell just where there is one, and `bounds` is the smallest box.
 - **Moving.** Moving a shape loses and adds no cell. Each label stays with its cell, and each marking with its face. It fails just when a cell would be out of range.
 - **Canonical forms.** Two shapes share one exactly when an allowed turn and a shift make them identical, and `canonical_pose` leads to it. It's the least orientation in the order that NOTES.md gives, so saved forms stay valid.
@@ -93,8 +93,8 @@ Where the proofs stop:
 - Other arithmetic on bare Points and Poses is checked for overflow at run time. What's proved of it covers the calls that return.
 
 These are only tested:
-- That the four standard `Moves` have the right turns and grid. Each is tried with all 48 turns.
+- That `placements` needs little memory for thin or scattered shapes, if few contacts fit.
 - That the limit is 10^18. The proofs use whatever `max_distance` is.
 - Other types of label and marking, and the text of turns, points and failures.
 
-The tests also compare the package with a slow model, with canonical forms that are written out, and with the published counts of polyominoes and polycubes. test/large.stet checks the answers for a million cells, and for the placements of two blocks of 1,000. No test checks the times above.
+The tests also compare the package with a slow model, with canonical forms that are written out, and with the published counts of polyominoes and polycubes. test/large.stet checks the answers for a million cells, and for the placements of two blocks of 1,000. No test checks the times or the megabytes above.

@@ -31,6 +31,20 @@ pub const squares: Moves = generate(:squares, [Turn.about(:z)])
 // The 4 rotations of a square, and their 4 mirror images. A square's top stays on top.
 pub const squares_with_mirrors: Moves = generate(:squares, [Turn.about(:z), Turn.mirror(:x)])
 
+// Each of those has the grid that its name says, and just the turns that it should.
+claim cubes.grid == :cubes and cubes_with_mirrors.grid == :cubes
+claim squares.grid == :squares and squares_with_mirrors.grid == :squares
+claim cubes.turns.size == 24 and cubes_with_mirrors.turns.size == 48
+claim squares.turns.size == 4 and squares_with_mirrors.turns.size == 8
+
+claim every turn: Turn {
+  stays_upright = turn.face(:up) == :up
+  cubes_with_mirrors.turns.has(turn)
+    and cubes.turns.has(turn) != turn.is_mirrored()
+    and squares_with_mirrors.turns.has(turn) == stays_upright
+    and squares.turns.has(turn) == (stays_upright and not turn.is_mirrored())
+}
+
 // This turn would stand squares on their edges.
 pub data LeavesPlane { turn: Turn }
 
