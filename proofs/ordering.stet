@@ -19,6 +19,7 @@ proof fn Shape.moving_keeps_least<Label: Ordered, Mark: Ordered>(
 
   // Each orientation of the moved shape is one of the original's, and then the other way around.
   prove every turn in moves.turns { ours.is_at_most(moved.oriented(turn)) } by {
+    // The original gets there by the pose's turn and then this one.
     @moving_keeps_orientations(moved, pose, turn)
     prove moves.turns.has(pose.turn.then(turn))
   }

@@ -75,8 +75,6 @@ proof fn Shape.clash_prevents_meeting(
 
   face = theirs.face.opposite()
   b = piece.cells.first_where(cell => theirs == cell.side(theirs.face)) else return
-  prove b.marks.turned(Turn.identity()) == b.marks
-  prove grid.meets_at(face)
   prove any a in @cells {
     b.lands_beside(a, face, Pose { shift })
       and not fits(a.side(face), b.side_beside(a, face, Turn.identity()))

@@ -39,10 +39,6 @@ pub fn Shape.contacts(self, other: Shape<Label, Mark>) -> List<Contact<Label, Ma
 
   var contacts = List<Contact<Label, Mark>>()
   for done, theirs in other.cells {
-    invariant every contact in contacts {
-      any i in 0..done { contact.theirs.at == other.cells[i].at }
-    }
-
     for faces_done, face in Face.all {
       invariant every tried: Face {
         if Int(tried) < faces_done { @lists_contact(theirs, tried, contacts) }

@@ -85,6 +85,7 @@ pub fn Shape.placements(
 
   // Each allowed turn gives one of the orientations, and none of those went out of range.
   prove every turn in moves.turns { not @meets_out_of_range(piece, turn, moves.grid, fits) } by {
+    // Orienting the piece first only changes which shift gives each placement.
     @orienting_keeps_out_of_range(piece, turn, moves.grid, fits)
   }
 
