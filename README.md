@@ -77,7 +77,7 @@ No call searches empty space. `canonical` sorts the cells once for each turn, wh
 | Two strips of 2 by 4,000 | One row of faces on each | 8,001 | 90 s | 1.6 GB |
 
 ## What's proved
-- **Turns.** Two turns in a row move every point and face as their composition does, and an inverse undoes its turn. The same holds of poses, and composing two can't overflow if they take a cell that's in range to a place that is too. `about` turns counterclockwise, `mirror` reverses one axis, and `is_mirrored` says whether a turn changes hands.
+- **Turns.** Two turns in a row move every point and face as their composition does, and an inverse undoes its turn. The same holds of poses, and composing two can't overflow if some cell is in range before, between and after them. `about` turns counterclockwise, `mirror` reverses one axis, and `is_mirrored` says whether a turn changes hands.
 - **Moves.** Every `Moves` is a group, with the identity first and no turn listed twice, and none stands squares on edge. `generated_by` gives the smallest group that has your turns. The four standard `Moves` have the right grid, and just their 24, 48, 4 or 8 turns.
 - **Building.** `new`, `filled` and `joined` keep every cell, with its label and markings. They fail just when two cells share a position or a limit is passed. If `new` or `joined` reports an overlap, it names such a position. `relabeled` replaces each label and marking in its place. `get` and `has` find a cell just where there is one, and `bounds` is the smallest box.
 - **Moving.** Moving a shape loses and adds no cell. Each label stays with its cell, and each marking with its face. It fails just when a cell would be out of range.
