@@ -1,6 +1,6 @@
 // A slow, plain version of the package. It calls none of the package's geometry: a turn is a
 // matrix that's read from the turn's text, and a marking is a point between two cells.
-import orientations { Contact, Face, Moves, Point, Pose, Side, Turn }
+import orientations { Cell, Contact, Face, Marks, Moves, Point, Pose, Side, Turn }
 import ./samples { Sample }
 
 pub type Vector = [Int; 3]
@@ -142,6 +142,40 @@ pub fn contacts(ours: Body, theirs: Body) -> List<Contact<Int, Int>> {
 
 pub fn overlaps(ours: Body, theirs: Body) -> Bool {
   centers(ours).any(center => theirs.has(center))
+}
+
+// Tries every turn, with every shift that puts some cell of the piece on one of the container's.
+pub fn positions(
+  container: Body,
+  piece: Body,
+  moves: Moves,
+  suits: fn(Cell<Int, Int>, Cell<Int, Int>) -> Bool,
+) -> List<Body> {
+  var found = List<Body>()
+  for turn in moves.turns {
+    points = turned(piece, turn)
+    for start in centers(points) {
+      for end in centers(container) {
+        placed = shifted(points, add(end, start, -1))
+        if centers(placed)
+            .all(at => container.has(at) and suits(cell_at(container, at), cell_at(placed, at))) {
+          found.push_unique(placed)
+        }
+      }
+    }
+  }
+
+  found
+}
+
+fn cell_at(points: Body, center: Vector) -> Cell<Int, Int> {
+  [east, west, north, south, up, down] =
+    directions.map(direction => points.get(add(center, direction))) else panic("not six faces")
+  Cell {
+    at: Point(center[0] / 4, center[1] / 4, center[2] / 4),
+    label: points[center],
+    marks: Marks { east, west, north, south, up, down },
+  }
 }
 
 fn side(points: Body, center: Vector, direction: Int) -> Side<Int, Int> {

@@ -1,0 +1,54 @@
+// Containers, pieces and cell tests for the tests of positions and packings.
+import orientations { Cell, Point, Side }
+import ./samples { Sample }
+
+pub fn plain(points: [Point]) -> Sample { Sample.filled(points, 0) }
+
+pub fn box(width: Size, depth: Size, height: Size = 1) -> Sample {
+  plain(
+    List.filled_by(
+      width * depth * height,
+      i => Point(i % width, i / width % depth, i / (width * depth)),
+    )
+  )
+}
+
+pub fn labeled(shape: Sample, label_at: fn(Point) -> Int) -> Sample {
+  Sample.new(shape.cells.map(cell => Cell { ..cell, label: label_at(cell.at) }))
+}
+
+pub fn checkered(shape: Sample) -> Sample { labeled(shape, at => (at.x + at.y) % 2) }
+
+// Each # is a square, and each / starts a row.
+pub fn drawn(picture: Str) -> Sample {
+  var points = List<Point>()
+  for y, row in picture.split('/').list() {
+    for x, byte in row.bytes {
+      if byte == '#' { points.push(Point(x, y)) }
+    }
+  }
+
+  plain(points)
+}
+
+// In the order F, I, L, N, P, T, U, V, W, X, Y, Z.
+pub fn pentominoes() -> List<Sample> {
+  [
+    ".##/##./.#.", "#####", "####/#...", "###./..##", "###/##.", "###/.#./.#.",
+    "#.#/###", "###/#../#..", "#../##./.##", ".#./###/.#.", "####/.#..", "##./.#./.##",
+  ].map(picture => drawn(picture))
+}
+
+pub fn any_cell(_ours: Cell<Int, Int>, _theirs: Cell<Int, Int>) -> Bool { true }
+
+// Between them, these read every field of both cells, and most treat the two differently.
+pub type CellTest = anything | rising_labels | marks_on_marks | by_position
+
+pub fn CellTest.passes(self, ours: Cell<Int, Int>, theirs: Cell<Int, Int>) -> Bool {
+  match self {
+    :anything => true
+    :rising_labels => ours.label <= theirs.label
+    :marks_on_marks => theirs.marks.east != 1 or ours.marks.north is not none
+    :by_position => theirs.at.x != 1 or ours.at.y != 0
+  }
+}
