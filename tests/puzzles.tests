@@ -1,5 +1,5 @@
-// Containers, pieces and cell tests for the tests of positions and packings.
-import orientations { Cell, Point, Side }
+// Containers, pieces, cell tests and face tests, for trying positions and packings.
+import orientations { Cell, Marks, Point, Side, origin }
 import ./samples { Sample }
 
 pub fn plain(points: [Point]) -> Sample { Sample.filled(points, 0) }
@@ -38,6 +38,37 @@ pub fn pentominoes() -> List<Sample> {
     "#.#/###", "###/#../#..", "#../##./.##", ".#./###/.#.", "####/.#..", "##./.#./.##",
   ].map(picture => drawn(picture))
 }
+
+pub fn soma_pieces() -> List<Sample> {
+  bent = drawn("##/#.")
+  ["##/#.", "###/#..", "###/.#.", "##./.##"].map(picture => drawn(picture))
+    + bent.cells.map(cell => bent.joined(plain([Point(cell.at.x, cell.at.y, 1)])))
+}
+
+// The third lies differently from the others.
+pub fn three_dominoes(labels: [Int; 3] = [0, 0, 0]) -> List<Sample> {
+  dominoes = [box(2, 1), box(2, 1), plain([Point(7, -4), Point(7, -3)])]
+  List.filled_by(3, i => labeled(dominoes[i], _ => labels[i]))
+}
+
+pub const stud = 1
+pub const socket = 2
+
+pub fn stud_and_socket() -> List<Sample> {
+  [Marks { east: stud }, Marks { north: socket }].map(marks => Sample.new([
+    Cell { at: origin, label: 0, marks },
+  ]))
+}
+
+pub fn stud_then_socket(ours: Side<Int, Int>, theirs: Side<Int, Int>) -> Bool {
+  ours.mark == stud and theirs.mark == socket
+}
+
+pub fn plugs_meet(ours: Side<Int, Int>, theirs: Side<Int, Int>) -> Bool {
+  stud_then_socket(ours, theirs) or stud_then_socket(theirs, ours)
+}
+
+pub fn any_face(_ours: Side<Int, Int>, _theirs: Side<Int, Int>) -> Bool { true }
 
 pub fn any_cell(_ours: Cell<Int, Int>, _theirs: Cell<Int, Int>) -> Bool { true }
 
