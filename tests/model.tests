@@ -168,6 +168,41 @@ pub fn positions(
   found
 }
 
+// Tries every position of each piece with every packing of those before it.
+pub fn packings(
+  container: Body,
+  pieces: [Body],
+  moves: Moves,
+  suits: fn(Cell<Int, Int>, Cell<Int, Int>) -> Bool,
+  fits: fn(Side<Int, Int>, Side<Int, Int>) -> Bool,
+) -> List<List<Body>> {
+  var found: List<List<Body>> = [[]]
+  for piece in pieces {
+    var longer = Map<Picture, List<Body>>()
+    for placed in positions(container, piece, moves, suits) {
+      for earlier in found {
+        if earlier.all(other => can_both_be_placed(other, placed, fits)) {
+          longer[picture(earlier + [placed])] = earlier + [placed]
+        }
+      }
+    }
+
+    found = longer.values()
+  }
+
+  found
+}
+
+fn can_both_be_placed(a: Body, b: Body, fits: fn(Side<Int, Int>, Side<Int, Int>) -> Bool) -> Bool {
+  not overlaps(a, b)
+    and contacts(a, b).all(both => fits(both.ours, both.theirs) and fits(both.theirs, both.ours))
+}
+
+// A set of placed pieces, written out in an order that depends on nothing else.
+pub type Picture = List<List<Row>>
+
+pub fn picture(placed: [Body]) -> Picture { placed.map(points => rows(points)).sorted() }
+
 fn cell_at(points: Body, center: Vector) -> Cell<Int, Int> {
   [east, west, north, south, up, down] =
     directions.map(direction => points.get(add(center, direction))) else panic("not six faces")
