@@ -5,5 +5,5 @@ pub module
 
 part src/grid, src/turns, src/moves, src/cells, src/shapes, src/poses, src/symmetry
 part src/canonical, src/contacts, src/surfaces, src/placements, src/laws
-part src/positions, src/puzzles, src/search, src/packings
+part src/positions, src/puzzles, src/search, src/families, src/packings
 part proofs/poses, proofs/counting, proofs/ordering, proofs/placements, proofs/range

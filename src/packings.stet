@@ -16,21 +16,53 @@ pub fn Shape.packings(
   fits: pure fn(Side<Label, Mark>, Side<Label, Mark>) -> Bool,
   limit: Int? = none,
 ) -> List<List<Pose>> fails ShapeError {
-  if moves.grid == :squares and not @is_flat_with(pieces) { fail :not_flat }
+  @distinct_packings(pieces, moves, no_turns, suits, fits, limit)
+}
+
+// Compared by these, a packing is alike only to itself.
+const no_turns: Moves = generate(:cubes, [])
+
+// Returns the first of the `packings` in each family of alike ones. Two are alike if one of the
+// container's `symmetries(compared_by)` takes one's placed pieces onto the other's. Those moves may
+// allow more or fewer turns than the pieces can make.
+//
+// A limit gives the start of the same list, and ends the search there. If either set of moves is
+// for squares, this fails with `:not_flat` unless the container and the pieces are at z = 0.
+pub fn Shape.distinct_packings(
+  self,
+  pieces: [Shape<Label, Mark>],
+  moves: Moves,
+  compared_by: Moves,
+  suits: pure fn(Cell<Label, Mark>, Cell<Label, Mark>) -> Bool,
+  fits: pure fn(Side<Label, Mark>, Side<Label, Mark>) -> Bool,
+  limit: Int? = none,
+) -> List<List<Pose>> fails ShapeError {
+  are_squares = moves.grid == :squares or compared_by.grid == :squares
+  if are_squares and not (@is_flat() and pieces.all(piece => piece.is_flat())) { fail :not_flat }
   if limit is some(most) and most <= 0 { return [] }
   if pieces.is_empty() { return [[]] }
   if pieces.sum(piece => piece.cells.size) > @cells.size { return [] }
 
   puzzle = Puzzle.new(self, pieces, moves, suits)
-  var search = Search.new(puzzle.positions.size)
-  var packings = List<List<Pose>>()
-  while limit != packings.size and puzzle.next_solution(edit search, fits) is some(chosen) {
-    packings.push(puzzle.poses(chosen))
-  }
-
-  packings
+  symmetries = @symmetries(compared_by).filter(pose => pose != Pose {})
+  puzzle.solutions(symmetries, fits, limit).map(solution => puzzle.poses(solution))
 }
 
-fn Shape.is_flat_with(self, pieces: [Shape<Label, Mark>]) -> Bool {
-  @is_flat() and pieces.all(piece => piece.is_flat())
+// Returns the positions of each packing that none of the symmetries takes onto an earlier one.
+fn Puzzle.solutions(
+  self,
+  symmetries: [Pose],
+  fits: pure fn(Side<Label, Mark>, Side<Label, Mark>) -> Bool,
+  limit: Int?,
+) -> List<List<Size>> {
+  var search = Search.new(@positions.size), families = Families<Label, Mark> {}
+  var found = List<List<Size>>()
+  while limit != found.size {
+    solution = @next_solution(edit search, fits) else break
+    if symmetries.any(symmetry => families.has_image(self, solution, symmetry)) { continue }
+    if not symmetries.is_empty() { families.add(self, solution) }
+    found.push(solution)
+  }
+
+  found
 }

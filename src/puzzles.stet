@@ -76,6 +76,12 @@ fn Slot.new(at: Point, numbers: Map<Point, Size>) -> Slot {
   Slot { at, neighbors }
 }
 
+// Returns a piece as it lies in one of the positions.
+fn Puzzle.placed(self, number: Size) -> Shape<Label, Mark> {
+  position = @positions[number]
+  @kinds[position.kind].moved_in_range(position.pose)
+}
+
 // Returns which cell of a placed piece is in each slot.
 fn Puzzle.cells_by_slot(self, placed: Position) -> List<Size?> {
   var cell_in = List<Size?>.filled(@slots.size, none)

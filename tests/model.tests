@@ -203,6 +203,17 @@ pub type Picture = List<List<Row>>
 
 pub fn picture(placed: [Body]) -> Picture { placed.map(points => rows(points)).sorted() }
 
+// Returns the images of a packing under each of the container's symmetries.
+pub fn family(container: Body, placed: [Body], turns: [Turn]) -> Set<Picture> {
+  var images = Set<Picture>()
+  for turn in turns_onto(container, container, turns) {
+    shift = add(centers(container).sorted()[0], centers(turned(container, turn)).sorted()[0], -1)
+    images.add(picture(placed.map(points => shifted(turned(points, turn), shift))))
+  }
+
+  images
+}
+
 fn cell_at(points: Body, center: Vector) -> Cell<Int, Int> {
   [east, west, north, south, up, down] =
     directions.map(direction => points.get(add(center, direction))) else panic("not six faces")

@@ -76,6 +76,17 @@ fn Case.packings(self, limit: Int? = none) -> List<List<Pose>> {
   )
 }
 
+fn Case.distinct_packings(self, compared_by: Moves, limit: Int? = none) -> List<List<Pose>> {
+  @container.distinct_packings(
+    @pieces,
+    @moves,
+    compared_by,
+    (a, b) => @cells.passes(a, b),
+    (a, b) => @faces.passes(a, b),
+    limit,
+  )
+}
+
 fn Case.model_packings(self) -> List<List<model.Body>> {
   model.packings(
     model.body(@container),
@@ -106,4 +117,28 @@ test "packings agree with the model" (
   expect found.map(poses => model.picture(case.placed(poses))).sorted()
     == case.model_packings().map(placed => model.picture(placed)).sorted()
   expect case.packings(limit) == found.first_items(limit)
+}
+
+test "the distinct packings are the first of each of the model's families" (
+  seed: u64,
+  allowed: MovesSketch,
+  comparing: MovesSketch,
+  cells: CellTest,
+  faces: FaceTest,
+  limit: Limit,
+) {
+  (moves, compared_by) = (allowed.moves(), comparing.moves())
+  grid = if compared_by.grid == :squares { compared_by.grid } else { moves.grid }
+  case = Case.new(seed, moves, grid, cells, faces)
+
+  var expected = List<List<Pose>>(), seen = Set<model.Picture>()
+  for poses in case.packings() {
+    placed = case.placed(poses)
+    if seen.has(model.picture(placed)) { continue }
+    seen.add_all(model.family(model.body(case.container), placed, compared_by.turns))
+    expected.push(poses)
+  }
+
+  expect case.distinct_packings(compared_by) == expected
+  expect case.distinct_packings(compared_by, limit) == expected.first_items(limit)
 }
