@@ -13,12 +13,45 @@ pub fn Shape.positions(
   moves: Moves,
   suits: pure fn(Cell<Label, Mark>, Cell<Label, Mark>) -> Bool,
 ) -> List<Pose> fails ShapeError {
+  // Each pose is allowed, and `moved` accepts it.
+  claim if succeeds {
+    every pose in result { moves.turns.has(pose.turn) and piece.stays_in_range(pose) }
+  }
+
+  // Each way for the piece to lie in this container is listed once, and nothing else is listed.
+  claim if succeeds {
+    every placed: Shape<Label, Mark> {
+      piece.times_listed(placed, result)
+        == Int(piece.can_become(placed, moves) and @holds(placed, suits))
+    }
+  }
+
+  claim fails == (moves.grid == :squares and (@cells + piece.cells).any(cell => cell.at.z != 0))
+  claim succeeds or fails :not_flat
+  claim never panics
+  claim terminates
+
   if moves.grid == :squares and not (@is_flat() and piece.is_flat()) { fail :not_flat }
   if piece.cells.is_empty() { return [] }
 
+  orientations = piece.orientations(moves)
   var poses = List<Pose>()
-  for turned in piece.orientations(moves) {
+  for done, turned in orientations {
+    invariant every placed: Shape<Label, Mark> {
+      piece.times_listed(placed, poses) == Int(
+        orientations[..done].any(earlier => earlier.shape == placed.oriented(Turn.identity()))
+          and @holds(placed, suits)
+      )
+    }
+
     poses.append(piece.poses_at(turned, @inner_corners(turned.shape, suits)))
+  }
+
+  prove every placed: Shape<Label, Mark> {
+    piece.can_become(placed, moves)
+      == orientations.any(found => found.shape == placed.oriented(Turn.identity()))
+  } by {
+    piece.can_become_its_orientations(placed, moves)
   }
 
   poses
@@ -31,12 +64,40 @@ fn Shape.inner_corners(
   piece: Shape<Label, Mark>,
   suits: pure fn(Cell<Label, Mark>, Cell<Label, Mark>) -> Bool,
 ) -> List<Point> {
-  var corners = List<Point>()
-  for ours in @cells {
-    shift = ours.at.minus(piece.cells[0].at)
-    if piece.cells.all(cell => @accepts(Cell { ..cell, at: cell.at.plus(shift) }, suits)) {
-      corners.push(shift)
+  proved require not piece.cells.is_empty()
+  claim result.all_distinct(corner => corner)
+  claim every corner in result {
+    corner.is_within(2 * max_distance) and piece.stays_in_range(Pose { shift: corner })
+  }
+
+  claim every placed: Shape<Label, Mark> {
+    if placed.oriented(Turn.identity()) == piece {
+      result.has(placed.corner()) == @holds(placed, suits)
     }
+  }
+
+  first = piece.cells[0].at
+  var corners = List<Point>()
+  for done, ours in @cells {
+    invariant corners.all_distinct(corner => corner)
+    invariant every shift: Point {
+      corners.has(shift)
+        == (@holds_after(piece, shift, suits)
+          and any i in 0..done { is_sum(@cells[i].at, first, shift) })
+    }
+
+    corner = ours.at.minus(first)
+    if @accepts(piece, corner, suits) { corners.push(corner) }
+  }
+
+  prove every shift: Point { corners.has(shift) == @holds_after(piece, shift, suits) }
+  prove every placed: Shape<Label, Mark> {
+    if placed.oriented(Turn.identity()) == piece {
+      corners.has(placed.corner()) == @holds(placed, suits)
+    }
+  } by {
+    placed.is_shifted_to_its_corner()
+    @holds_once_shifted(piece, placed, placed.corner(), suits)
   }
 
   corners
@@ -44,8 +105,43 @@ fn Shape.inner_corners(
 
 fn Shape.accepts(
   self,
-  theirs: Cell<Label, Mark>,
+  piece: Shape<Label, Mark>,
+  shift: Point,
   suits: pure fn(Cell<Label, Mark>, Cell<Label, Mark>) -> Bool,
 ) -> Bool {
-  @get(theirs.at) is some(ours) and suits(ours, theirs)
+  proved require shift.is_within(2 * max_distance)
+  claim result == @holds_after(piece, shift, suits)
+  claim never panics
+
+  for cell in piece.cells {
+    ours = @get(cell.at.plus(shift)) else return false
+    if not suits(ours, Cell { ..cell, at: ours.at }) { return false }
+  }
+
+  true
+}
+
+// The piece has cells, and each is on a cell of this container that it suits.
+pub spec fn Shape.holds(
+  self,
+  placed: Shape<Label, Mark>,
+  suits: pure fn(Cell<Label, Mark>, Cell<Label, Mark>) -> Bool,
+) -> Bool {
+  not placed.cells.is_empty() and every theirs in placed.cells {
+    any ours in @cells { ours.at == theirs.at and suits(ours, theirs) }
+  }
+}
+
+// This is `holds` for a piece that's still to be shifted.
+spec fn Shape.holds_after(
+  self,
+  piece: Shape<Label, Mark>,
+  shift: Point,
+  suits: pure fn(Cell<Label, Mark>, Cell<Label, Mark>) -> Bool,
+) -> Bool {
+  every cell in piece.cells {
+    any ours in @cells {
+      is_sum(ours.at, cell.at, shift) and suits(ours, Cell { ..cell, at: ours.at })
+    }
+  }
 }

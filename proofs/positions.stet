@@ -1,0 +1,19 @@
+// Why trying shifts finds just the positions that are wanted.
+
+part of orientations
+
+proof fn Shape.holds_once_shifted(
+  self,
+  piece: Shape<Label, Mark>,
+  placed: Shape<Label, Mark>,
+  shift: Point,
+  suits: pure fn(Cell<Label, Mark>, Cell<Label, Mark>) -> Bool,
+) {
+  require not piece.cells.is_empty(), piece.moves_onto(placed, Pose { shift })
+  claim @holds(placed, suits) == @holds_after(piece, shift, suits)
+
+  prove every cell in piece.cells { cell.marks.turned(Turn.identity()) == cell.marks }
+  prove any to in placed.cells { piece.cells[0].moves_onto(to, Pose { shift }) }
+  prove if @holds(placed, suits) { @holds_after(piece, shift, suits) }
+  prove if @holds_after(piece, shift, suits) { @holds(placed, suits) }
+}
