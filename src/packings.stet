@@ -41,7 +41,8 @@ pub fn Shape.distinct_packings(
   if are_squares and not (@is_flat() and pieces.all(piece => piece.is_flat())) { fail :not_flat }
   if limit is some(most) and most <= 0 { return [] }
   if pieces.is_empty() { return [[]] }
-  if pieces.sum(piece => piece.cells.size) > @cells.size { return [] }
+  if pieces.any(piece => piece.cells.is_empty()) { return [] }
+  if pieces.sum(piece => i128(piece.cells.size)) > @cells.size { return [] }
 
   puzzle = Puzzle.new(self, pieces, moves, suits)
   symmetries = @symmetries(compared_by).filter(pose => pose != Pose {})
@@ -65,4 +66,26 @@ fn Puzzle.solutions(
   }
 
   found
+}
+
+// The shapes don't overlap, and each contact passes the face test with this shape's side first.
+pub spec fn Shape.admits(
+  self,
+  other: Shape<Label, Mark>,
+  fits: pure fn(Side<Label, Mark>, Side<Label, Mark>) -> Bool,
+) -> Bool {
+  every ours in @cells {
+    every theirs in other.cells { ours.admits(theirs, fits) }
+  }
+}
+
+spec fn Cell.admits(
+  self,
+  other: Cell<Label, Mark>,
+  fits: pure fn(Side<Label, Mark>, Side<Label, Mark>) -> Bool,
+) -> Bool {
+  opaque
+  @at != other.at and every face: Face {
+    if is_sum(other.at, @at, face.step()) { fits(@side(face), other.side(face.opposite())) }
+  }
 }

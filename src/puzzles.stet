@@ -10,6 +10,18 @@ type Puzzle<Label: Key + Copy + Owned, Mark: Key + Copy + Owned> {
   positions: List<Position>,
   slots: List<Slot>,
 }
+  claim every kind in @kinds { not kind.cells.is_empty() }
+  claim every piece in @pieces {
+    piece.kind < @kinds.size and piece.pose.shift.is_within(2 * max_distance)
+  }
+  claim every position in @positions {
+    position.kind < @kinds.size
+      and @kinds[position.kind].stays_in_range(position.pose)
+      and position.slots.size == @kinds[position.kind].cells.size
+      and position.slots.all_distinct(slot => slot)
+      and every slot in position.slots { slot < @slots.size }
+  }
+  claim Puzzle.has_true_slots(@kinds, @positions, @slots)
 
 // The pose takes the piece, as it was given, onto its kind's shape.
 type Piece { kind: Size, pose: Pose }
@@ -28,33 +40,55 @@ fn Puzzle.new(
   moves: Moves,
   suits: pure fn(Cell<Label, Mark>, Cell<Label, Mark>) -> Bool,
 ) -> Puzzle<Label, Mark> fails ShapeError {
+  proved require every shape in shapes { not shape.cells.is_empty() }
+  proved require moves.grid == :cubes
+    or (container.is_flat() and every shape in shapes { shape.is_flat() })
+  claim succeeds and result.describes(container, shapes, moves, suits)
+
   (kinds, pieces) = Shape.sort_into_kinds(shapes, moves)
-  var positions = List<Position>(), numbers = Map<Point, Size>()
-  for kind, shape in kinds {
-    for pose in container.positions(shape, moves, suits) {
-      var slots = List<Size>()
-      for cell in shape.cells {
-        slots.push(numbers.get_or_insert(pose.point(cell.at), numbers.size))
-      }
-
-      positions.push(Position { kind, pose, slots })
-    }
-  }
-
-  Puzzle { pieces, kinds, positions, slots: numbers.keys().map(at => Slot.new(at, numbers)) }
+  found = container.positions_of_each(kinds, moves, suits)
+  (positions, slots) = Shape.number_slots(kinds, found)
+  Puzzle { pieces, kinds, positions, slots }
 }
 
 fn Shape.sort_into_kinds(
   shapes: [Shape<Label, Mark>],
   moves: Moves,
 ) -> (List<Shape<Label, Mark>>, List<Piece>) {
+  proved require every shape in shapes { not shape.cells.is_empty() }
+  claim Shape.are_kinds(result.0, moves) and result.1.size == shapes.size
+  claim every i, piece in result.1 {
+    shapes[i].is_piece(piece, result.0, moves) and is_near(piece.pose.shift, origin)
+  }
+
+  claim if (every shape in shapes { shape.is_flat() }) {
+    every kind in result.0 { kind.is_flat() }
+  }
+
   var kinds = List<Shape<Label, Mark>>(), pieces = List<Piece>()
-  for shape in shapes {
+  for done, shape in shapes {
+    invariant Shape.are_kinds(kinds, moves) and pieces.size == done
+    invariant every kind in kinds { kind.oriented(Turn.identity()) == kind }
+    invariant every i, piece in pieces {
+      shapes[i].is_piece(piece, kinds, moves) and is_near(piece.pose.shift, origin)
+    }
+
+    invariant if (every each in shapes { each.is_flat() }) {
+      every kind in kinds { kind.is_flat() }
+    }
+
     if shape.as_one_of(kinds, moves) is some(piece) {
       pieces.push(piece)
     } else {
-      pieces.push(Piece { kind: kinds.size, pose: shape.pose_at_origin(Turn.identity()) })
-      kinds.push(shape.oriented(Turn.identity()))
+      (pose, kind) = (shape.pose_at_origin(Turn.identity()), shape.oriented(Turn.identity()))
+      proof shape.moving_keeps_orientations(kind, pose, Turn.identity())
+      prove every other in kinds { not kind.can_become(other, moves) } by {
+        shape.reaches_through(kind, pose, other, moves)
+      }
+
+      prove if shape.is_flat() { kind.is_flat() }
+      pieces.push(Piece { kind: kinds.size, pose })
+      kinds.push(kind)
     }
   }
 
@@ -63,14 +97,104 @@ fn Shape.sort_into_kinds(
 
 // Finds the kind that's one of this shape's orientations.
 fn Shape.as_one_of(self, kinds: [Shape<Label, Mark>], moves: Moves) -> Piece? {
+  proved require every kind in kinds { kind.oriented(Turn.identity()) == kind }
+  claim if result is some(piece) {
+    @is_piece(piece, kinds, moves) and is_near(piece.pose.shift, origin)
+  }
+
+  claim if result is none {
+    every kind in kinds { not @can_become(kind, moves) }
+  }
+
   for turned in @orientations(moves) {
     if kinds.find(turned.shape) is some(kind) { return Piece { kind, pose: turned.pose } }
+  }
+
+  prove every kind in kinds { not @can_become(kind, moves) } by {
+    @can_become_its_orientations(kind, moves)
   }
 
   none
 }
 
+// Returns the positions of all the kinds, each with the number of its kind.
+fn Shape.positions_of_each(
+  self,
+  kinds: [Shape<Label, Mark>],
+  moves: Moves,
+  suits: pure fn(Cell<Label, Mark>, Cell<Label, Mark>) -> Bool,
+) -> List<(Size, Pose)> fails ShapeError {
+  proved require moves.grid == :cubes or (@is_flat() and every kind in kinds { kind.is_flat() })
+  claim succeeds and @has_positions(result, kinds, kinds.size, moves, suits)
+  claim if succeeds {
+    every each in result {
+      each.0 < kinds.size and moves.turns.has(each.1.turn) and kinds[each.0].stays_in_range(each.1)
+    }
+  }
+
+  var found = List<(Size, Pose)>()
+  for kind, shape in kinds {
+    invariant @has_positions(found, kinds, kind, moves, suits)
+    invariant every each in found {
+      each.0 < kinds.size and moves.turns.has(each.1.turn) and kinds[each.0].stays_in_range(each.1)
+    }
+
+    found.append(@positions(shape, moves, suits).map(pose => (Size(kind), pose)))
+  }
+
+  found
+}
+
+// Numbers the cells that some positions cover, in the order that they're first covered.
+fn Shape.number_slots(
+  kinds: [Shape<Label, Mark>],
+  found: [(Size, Pose)],
+) -> (List<Position>, List<Slot>) {
+  proved require every each in found {
+    each.0 < kinds.size and kinds[each.0].stays_in_range(each.1)
+  }
+
+  claim result.0.map(position => (position.kind, position.pose)) == found
+  claim Puzzle.has_true_slots(kinds, result.0, result.1)
+
+  var positions = List<Position>(), numbers = Map<Point, Size>()
+  for done, (kind, pose) in found {
+    invariant is_numbering(numbers) and positions.size == done
+    invariant every i, position in positions {
+      (position.kind, position.pose) == found[i]
+        and kinds[position.kind].has_slots(position.pose, position.slots, numbers.keys())
+    }
+
+    positions.push(Position { kind, pose, slots: kinds[kind].slots_in(pose, edit numbers) })
+  }
+
+  slots = numbers.keys().map(at => Slot.new(at, numbers))
+  prove slots.map(slot => slot.at) == numbers.keys()
+  (positions, slots)
+}
+
+fn Shape.slots_in(self, pose: Pose, edit numbers: Map<Point, Size>) -> List<Size> {
+  proved require @stays_in_range(pose) and is_numbering(numbers)
+  claim is_numbering(numbers) and (old numbers).keys().is_prefix_of(numbers.keys())
+  claim @has_slots(pose, result, numbers.keys())
+
+  var slots = List<Size>()
+  for done, cell in @cells {
+    invariant is_numbering(numbers) and (old numbers).keys().is_prefix_of(numbers.keys())
+    invariant slots.size == done and every i, slot in slots {
+      slot < numbers.size and pose.takes(@cells[i].at, numbers.keys()[slot])
+    }
+
+    slots.push(numbers.get_or_insert(pose.point(cell.at), numbers.size))
+  }
+
+  slots
+}
+
 fn Slot.new(at: Point, numbers: Map<Point, Size>) -> Slot {
+  proved require is_numbering(numbers) and is_near(at, origin)
+  claim result.at == at and result.has_neighbors(numbers.keys())
+
   neighbors =
     Face.all.filter_map(face => Neighbor { face, slot: try numbers.get(at.plus(face.step())) })
   Slot { at, neighbors }
@@ -78,12 +202,20 @@ fn Slot.new(at: Point, numbers: Map<Point, Size>) -> Slot {
 
 // Returns a piece as it lies in one of the positions.
 fn Puzzle.placed(self, number: Size) -> Shape<Label, Mark> {
+  require number < @positions.size
+  claim @kinds[@positions[number].kind].moves_onto(result, @positions[number].pose)
+  claim never panics
+  claim terminates
+
   position = @positions[number]
   @kinds[position.kind].moved_in_range(position.pose)
 }
 
 // Returns which cell of a placed piece is in each slot.
 fn Puzzle.cells_by_slot(self, placed: Position) -> List<Size?> {
+  proved require @positions.has(placed)
+  claim result.size == @slots.size and placed.has_cells_in(result)
+
   var cell_in = List<Size?>.filled(@slots.size, none)
   for cell, slot in placed.slots { cell_in[slot] = cell }
   cell_in
@@ -97,6 +229,10 @@ fn Puzzle.can_join(
   cell_in: [Size?],
   fits: pure fn(Side<Label, Mark>, Side<Label, Mark>) -> Bool,
 ) -> Bool {
+  proved require @positions.has(position) and @positions.has(placed)
+  proved require cell_in.size == @slots.size and placed.has_cells_in(cell_in)
+  claim result == @slots_agree(position, placed, fits)
+
   if position.slots.any(slot => cell_in[slot] is not none) { return false }
   for cell, slot in position.slots {
     for neighbor in @slots[slot].neighbors {
@@ -111,6 +247,9 @@ fn Puzzle.can_join(
 }
 
 fn Puzzle.side(self, position: Position, cell: Size, face: Face) -> Side<Label, Mark> {
+  proved require @positions.has(position) and cell < position.slots.size
+  claim never panics
+
   unmoved = @kinds[position.kind].cells[cell]
   Side {
     at: @slots[position.slots[cell]].at,
