@@ -7,4 +7,4 @@ part src/grid, src/turns, src/moves, src/cells, src/shapes, src/poses, src/symme
 part src/canonical, src/contacts, src/surfaces, src/placements, src/laws
 part src/positions, src/puzzles, src/search, src/families, src/packings
 part proofs/poses, proofs/counting, proofs/ordering, proofs/placements, proofs/range
-part proofs/positions, proofs/moving, proofs/puzzles
+part proofs/positions, proofs/moving, proofs/puzzles, proofs/solutions, proofs/search

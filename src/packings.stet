@@ -56,9 +56,16 @@ fn Puzzle.solutions(
   fits: pure fn(Side<Label, Mark>, Side<Label, Mark>) -> Bool,
   limit: Int?,
 ) -> List<List<Size>> {
+  proved require not @pieces.is_empty()
+  claim every solution in result { @is_solution(solution, fits) }
+
   var search = Search.new(@positions.size), families = Families<Label, Mark> {}
   var found = List<List<Size>>()
+  proof @search_can_start(search, fits)
   while limit != found.size {
+    invariant @is_searched_by(search, fits)
+    invariant every each in found { @is_solution(each, fits) }
+
     solution = @next_solution(edit search, fits) else break
     if symmetries.any(symmetry => families.has_image(self, solution, symmetry)) { continue }
     if not symmetries.is_empty() { families.add(self, solution) }

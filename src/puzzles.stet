@@ -10,7 +10,9 @@ type Puzzle<Label: Key + Copy + Owned, Mark: Key + Copy + Owned> {
   positions: List<Position>,
   slots: List<Slot>,
 }
-  claim every kind in @kinds { not kind.cells.is_empty() }
+  claim every kind, shape in @kinds {
+    not shape.cells.is_empty() and any piece in @pieces { piece.kind == kind }
+  }
   claim every piece in @pieces {
     piece.kind < @kinds.size and piece.pose.shift.is_within(2 * max_distance)
   }
@@ -57,6 +59,10 @@ fn Shape.sort_into_kinds(
 ) -> (List<Shape<Label, Mark>>, List<Piece>) {
   proved require every shape in shapes { not shape.cells.is_empty() }
   claim Shape.are_kinds(result.0, moves) and result.1.size == shapes.size
+  claim every kind in 0..result.0.size {
+    any piece in result.1 { piece.kind == kind }
+  }
+
   claim every i, piece in result.1 {
     shapes[i].is_piece(piece, result.0, moves) and is_near(piece.pose.shift, origin)
   }
@@ -68,6 +74,10 @@ fn Shape.sort_into_kinds(
   var kinds = List<Shape<Label, Mark>>(), pieces = List<Piece>()
   for done, shape in shapes {
     invariant Shape.are_kinds(kinds, moves) and pieces.size == done
+    invariant every kind in 0..kinds.size {
+      any piece in pieces { piece.kind == kind }
+    }
+
     invariant every kind in kinds { kind.oriented(Turn.identity()) == kind }
     invariant every i, piece in pieces {
       shapes[i].is_piece(piece, kinds, moves) and is_near(piece.pose.shift, origin)

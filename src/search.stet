@@ -9,8 +9,19 @@ part of orientations
 // that many of the chosen ones, and hasn't been tried with them yet. Those are the first
 // `open_counts[depth]` in `order`, so going back has nothing to restore.
 type Search { chosen: List<Size>, order: List<Size>, open_counts: List<Size> }
+  claim @order.all_distinct(number => number) and @open_counts.size == @chosen.size + 1
+  claim every j, count in @open_counts {
+    count <= @order.size and every i in 0..j { count <= @open_counts[i] }
+  }
+  // Each chosen position comes just after those that are still open at its depth.
+  claim every i, number in @chosen {
+    @open_counts[i] < @order.size and @order[@open_counts[i]] == number
+  }
 
 fn Search.new(position_count: Size) -> Search {
+  claim result.chosen.is_empty()
+  claim every number: Size { result.is_open(0, number) == (number < position_count) }
+
   Search {
     chosen: [],
     order: List<Size>.filled_by(position_count, number => number),
@@ -24,30 +35,94 @@ fn Puzzle.next_solution(
   edit search: Search,
   fits: pure fn(Side<Label, Mark>, Side<Label, Mark>) -> Bool,
 ) -> List<Size>? {
-  loop {
-    depth = search.chosen.size
-    open_count = search.open_counts[depth]
+  proved require @is_searched_by(search, fits)
+  claim @is_searched_by(search, fits)
+  claim if result is some(found) { @is_solution(found, fits) }
 
-    // Any open position will do for the last piece.
-    if depth + 1 == @pieces.size and open_count > 0 {
-      last = search.close(open_count - 1)
-      return search.chosen + [last]
-    }
-
-    needed = @still_needed(search.chosen)
-    if @pick(search.order[..open_count], needed) is some(at) {
-      number = search.close(at)
-      @choose(edit search, number, needed[@positions[number].kind] == 1, fits)
-    } else if depth > 0 {
-      search.go_back()
-    } else {
-      return none
+  // The search passes just the solution that it returns, and only returns none if none is left.
+  claim every solution: List<Size> {
+    if @is_solution(solution, fits) {
+      Int((old search).has_ahead(solution))
+        == if result is some(found) {
+          Int(search.has_ahead(solution)) + Int(have_same_items(solution, found))
+        } else {
+          0
+        }
     }
   }
+
+  // Any open position will do for the last piece.
+  while search.chosen.size + 1 < @pieces.size or search.open().is_empty() {
+    invariant @is_searched_by(search, fits)
+    invariant every solution: List<Size> {
+      if @is_solution(solution, fits) {
+        search.has_ahead(solution) == (old search).has_ahead(solution)
+      }
+    }
+
+    if not @advance(edit search, fits) { return none }
+  }
+
+  spec start = search
+  last = search.close(search.open().size - 1)
+  proof @open_is_new(start, last, fits)
+  prove every solution: List<Size> {
+    if @is_solution(solution, fits) {
+      Int(start.has_ahead(solution))
+        == Int(search.has_ahead(solution)) + Int(have_same_items(solution, search.chosen + [last]))
+    }
+  } by {
+    @finishing_drops(start, search, last, solution, fits)
+  }
+
+  search.chosen + [last]
 }
+
+// Chooses a position, or goes back from a dead end. Returns false if the search is over.
+fn Puzzle.advance(
+  self,
+  edit search: Search,
+  fits: pure fn(Side<Label, Mark>, Side<Label, Mark>) -> Bool,
+) -> Bool {
+  proved require @is_searched_by(search, fits)
+  proved require search.chosen.size + 1 < @pieces.size or search.open().is_empty()
+  claim @is_searched_by(search, fits)
+  claim every solution: List<Size> {
+    if @is_solution(solution, fits) {
+      (old search).has_ahead(solution) == (result and search.has_ahead(solution))
+    }
+  }
+
+  needed = @still_needed(search.chosen)
+  prove search.chosen[..search.chosen.size] == search.chosen
+  proof @something_is_needed(search.chosen, needed, fits)
+  prove every number in search.open() { number < @positions.size } by {
+    @open_is_new(search, number, fits)
+  }
+
+  if @pick(search.open(), needed) is some(at) {
+    @choose(edit search, at, needed, fits)
+    return true
+  }
+
+  prove every solution: List<Size> {
+    if @is_solution(solution, fits) { not search.leads_to(search.chosen.size, solution) }
+  } by {
+    @dead_end_leads_nowhere(search, needed, solution, fits)
+  }
+
+  if search.chosen.is_empty() { return false }
+  search.go_back()
+  true
+}
+
+fn Search.open(self) -> [Size] { @order[..@open_counts[@chosen.size]] }
 
 // Takes a position out of those that are open, and returns it.
 fn Search.close(edit self, at: Size) -> Size {
+  proved require at < @open().size
+  claim (old self).closes_to(self, result) and @order.get(@open().size) == result
+
   last = @open_counts[@chosen.size] - 1
   @order.swap(at, last)
   @open_counts[@chosen.size] = last
@@ -55,36 +130,134 @@ fn Search.close(edit self, at: Size) -> Size {
 }
 
 fn Search.go_back(edit self) {
+  proved require not @chosen.is_empty()
+  claim @is_above(old self, (old @chosen)[(old @chosen).size - 1])
+  claim every solution: List<Size> {
+    (old self).has_ahead(solution)
+      == (@has_ahead(solution) or (old self).leads_to(old @chosen.size, solution))
+  } by {
+    @deepening_adds(old self, (old @chosen)[(old @chosen).size - 1], solution)
+  }
+
   @open_counts.truncate(@chosen.size)
   @chosen.truncate(@chosen.size - 1)
 }
 
-// Goes one deeper, and leaves open just the positions that can be used along with this one.
+// Adds one of the open positions to the chosen ones.
 fn Puzzle.choose(
   self,
   edit search: Search,
-  number: Size,
+  at: Size,
+  needed: [Int],
+  fits: pure fn(Side<Label, Mark>, Side<Label, Mark>) -> Bool,
+) {
+  proved require @is_searched_by(search, fits) and search.chosen.size + 1 < @pieces.size
+  proved require at < search.open().size and @needs(search.chosen, needed)
+  claim @is_searched_by(search, fits)
+  claim every solution: List<Size> {
+    if @is_solution(solution, fits) {
+      search.has_ahead(solution) == (old search).has_ahead(solution)
+    }
+  }
+
+  first = search.close(at)
+  spec middle = search
+  proof @open_is_new(old search, first, fits)
+  prove every number in search.open() { number < @positions.size } by {
+    @open_is_new(search, number, fits)
+  }
+
+  @go_deeper(edit search, first, needed[@positions[first].kind] == 1, fits)
+
+  prove every number: Size {
+    if middle.is_open(middle.chosen.size, number) {
+      search.is_open(search.chosen.size, number) == @is_partial(search.chosen + [number], fits)
+    }
+  } by {
+    @open_is_new(middle, number, fits)
+    @adding_both(middle.chosen, first, number, fits)
+  }
+
+  prove every solution: List<Size> {
+    if @is_solution(solution, fits) {
+      search.has_ahead(solution) == (old search).has_ahead(solution)
+    }
+  } by {
+    @choosing_keeps(old search, middle, search, first, solution, fits)
+  }
+
+  prove every depth in 0..search.chosen.size { search.chosen[..depth] == middle.chosen[..depth] }
+  prove search.chosen[..search.chosen.size] == search.chosen
+}
+
+// Chooses a position that's closed, and leaves open just those that can be used along with it.
+fn Puzzle.go_deeper(
+  self,
+  edit search: Search,
+  first: Size,
   is_last_of_kind: Bool,
   fits: pure fn(Side<Label, Mark>, Side<Label, Mark>) -> Bool,
 ) {
-  placed = @positions[number]
+  proved require first < @positions.size
+    and every number in search.open() { number < @positions.size }
+  proved require search.order.get(search.open().size) == first
+  claim (old search).is_above(search, first)
+  claim every number: Size {
+    search.is_open(search.chosen.size, number)
+      == ((old search).is_open(old search.chosen.size, number)
+        and @stays_open(number, first, is_last_of_kind, fits))
+  }
+
+  open_count = search.open().size
+  kept = @move_usable_forward(edit search.order, open_count, first, is_last_of_kind, fits)
+  search.chosen.push(first)
+  search.open_counts.push(kept)
+}
+
+// Reorders the first few positions so that those which can be used with `first` are at the start,
+// and returns how many those are.
+fn Puzzle.move_usable_forward(
+  self,
+  edit order: List<Size>,
+  count: Size,
+  first: Size,
+  is_last_of_kind: Bool,
+  fits: pure fn(Side<Label, Mark>, Side<Label, Mark>) -> Bool,
+) -> Size {
+  proved require count <= order.size and order.all_distinct(number => number)
+  proved require first < @positions.size and every at in 0..count { order[at] < @positions.size }
+  claim result <= count and is_shuffled(order, old order, count)
+  claim every at in 0..count {
+    @stays_open(order[at], first, is_last_of_kind, fits) == (at < result)
+  }
+
+  placed = @positions[first]
   cell_in = @cells_by_slot(placed)
   var kept: Size = 0
-  for at in 0..search.open_counts[search.chosen.size] {
-    position = @positions[search.order[at]]
+  for at in 0..count {
+    invariant kept <= at and is_shuffled(order, old order, count)
+    invariant every i in 0..count { order[i] < @positions.size }
+    invariant every i in 0..at {
+      @stays_open(order[i], first, is_last_of_kind, fits) == (i < kept)
+    }
+
+    position = @positions[order[at]]
     if is_last_of_kind and position.kind == placed.kind { continue }
+    proof @slots_decide(order[at], first, fits)
     if @can_join(position, placed, cell_in, fits) {
-      search.order.swap(kept, at)
+      order.swap(kept, at)
       kept += 1
     }
   }
 
-  search.chosen.push(number)
-  search.open_counts.push(kept)
+  kept
 }
 
 // Returns how many pieces of each kind have no position yet.
 fn Puzzle.still_needed(self, chosen: [Size]) -> List<Int> {
+  proved require every number in chosen { number < @positions.size }
+  claim @needs(chosen, result)
+
   var needed = List.filled(@kinds.size, 0)
   for piece in @pieces { needed[piece.kind] += 1 }
   for number in chosen { needed[@positions[number].kind] -= 1 }
@@ -94,11 +267,21 @@ fn Puzzle.still_needed(self, chosen: [Size]) -> List<Int> {
 // Says which of the open positions to try next, or returns none if they have too little room for
 // the pieces that are needed.
 fn Puzzle.pick(self, open: [Size], needed: [Int]) -> Size? {
+  proved require needed.size == @kinds.size and every number in open { number < @positions.size }
+  proved require (every count in needed { count >= 0 }) and any count in needed { count > 0 }
+  claim if result is some(at) { at < open.size } else { not @has_room(open, needed) }
+
   (of_kind, in_slot) = @count_positions(open)
-  var spare_slots: Int = in_slot.count(count => count > 0)
+  var spare_slots: Size = in_slot.count(count => count > 0)
+  prove in_slot == range_list(0, @slots.size).map(each => @times_covered(open, each))
   for kind, count in needed {
-    spare_slots -= count * @kinds[kind].cells.size
-    if spare_slots < 0 or of_kind[kind] < count { return none }
+    invariant spare_slots == @covered(open).size - @area(needed, kind)
+    invariant every each in 0..kind { needed[each] <= of_kind[each] }
+
+    area = i128(count) * @kinds[kind].cells.size
+    proof @area_grows(needed, kind + 1, needed.size)
+    if area > spare_slots or count > of_kind[kind] { return none }
+    spare_slots -= Int(area)
   }
 
   // Dead ends show soonest at the kind or the slot that has the fewest choices, and that doesn't
@@ -119,11 +302,26 @@ fn Puzzle.pick(self, open: [Size], needed: [Int]) -> Size? {
 
 // Returns how many of some positions are of each kind, and how many cover each slot.
 fn Puzzle.count_positions(self, numbers: [Size]) -> (List<Int>, List<Int>) {
+  proved require every number in numbers { number < @positions.size }
+  claim result.0.size == @kinds.size and result.1.size == @slots.size
+  claim every kind, count in result.0 { count == @supply(numbers, kind) }
+  claim every slot, count in result.1 { count == @times_covered(numbers, slot) }
+
   var of_kind = List.filled(@kinds.size, 0), in_slot = List.filled(@slots.size, 0)
-  for number in numbers {
+  for done, number in numbers {
+    invariant every kind, count in of_kind { count == @supply(numbers[..done], kind) }
+    invariant every slot, count in in_slot { count == @times_covered(numbers[..done], slot) }
+
     position = @positions[number]
     of_kind[position.kind] += 1
-    for slot in position.slots { in_slot[slot] += 1 }
+    spec before = in_slot
+    for cell, slot in position.slots {
+      invariant every each, count in in_slot {
+        count == before[each] + Int(any i in 0..cell { position.slots[i] == each })
+      }
+
+      in_slot[slot] += 1
+    }
   }
 
   (of_kind, in_slot)
@@ -131,6 +329,10 @@ fn Puzzle.count_positions(self, numbers: [Size]) -> (List<Int>, List<Int>) {
 
 // Returns where the least count is, apart from zeros.
 fn fewest(counts: [Int]) -> Size {
+  proved require not counts.is_empty()
+  claim result < counts.size
+  claim if (any count in counts { 0 < count < Int.max_value() }) { counts[result] > 0 }
+
   counts.find_min_by(count => if count > 0 { count } else { Int.max_value() })
     else panic("a piece is needed, and it has a position")
 }
