@@ -107,3 +107,42 @@ proof fn Shape.reaches_through(
     prove moves.turns.has(first.turn.then(second.turn))
   }
 }
+
+proof fn Shape.result_decides_start(
+  self,
+  other: Shape<Label, Mark>,
+  moved: Shape<Label, Mark>,
+  pose: Pose,
+) {
+  require @moves_onto(moved, pose), other.moves_onto(moved, pose)
+  claim self == other
+
+  if moved.cells.is_empty() {
+    @moving_keeps_size(moved, pose)
+    other.moving_keeps_size(moved, pose)
+    return
+  }
+
+  @moving_limits_shift(moved, pose)
+  @moves_back(moved, pose)
+  other.moves_back(moved, pose)
+  moved.pose_decides_result(self, other, pose.inverse())
+}
+
+// If allowed poses take two shapes to the same place, one can become the other.
+proof fn Shape.meeting_joins(
+  self,
+  ours: Pose,
+  other: Shape<Label, Mark>,
+  theirs: Pose,
+  placed: Shape<Label, Mark>,
+  moves: Moves,
+) {
+  require not @cells.is_empty(), moves.turns.has(ours.turn), @moves_onto(placed, ours)
+  require not other.cells.is_empty(), moves.turns.has(theirs.turn), other.moves_onto(placed, theirs)
+  claim @can_become(other, moves)
+
+  other.stays_put()
+  other.moving_keeps_reach(placed, theirs, other, moves)
+  @moving_keeps_reach(placed, ours, other, moves)
+}

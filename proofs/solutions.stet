@@ -40,11 +40,6 @@ spec fn Puzzle.slots_of(self, number: Size) -> [Int] {
   if number < @positions.size { @positions[number].slots.map(slot => Int(slot)) } else { [] }
 }
 
-spec fn have_same_items(a: [Size], b: [Size]) -> Bool {
-  opaque
-  (every number in a { b.has(number) }) and every number in b { a.has(number) }
-}
-
 // A solution has just as many positions of each kind as there are pieces.
 proof fn Puzzle.solution_meets_demand(
   self,

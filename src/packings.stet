@@ -16,7 +16,43 @@ pub fn Shape.packings(
   fits: pure fn(Side<Label, Mark>, Side<Label, Mark>) -> Bool,
   limit: Int? = none,
 ) -> List<List<Pose>> fails ShapeError {
-  @distinct_packings(pieces, moves, no_turns, suits, fits, limit)
+  // Each packing can really be made.
+  claim if succeeds {
+    every poses in result { @can_be_packed(pieces, poses, moves, suits, fits) }
+  }
+
+  // No packing is listed twice, and none is left out unless the limit was reached.
+  claim if succeeds {
+    every placed: List<Shape<Label, Mark>> {
+      if @is_packed_with(placed, pieces, moves, suits, fits) {
+        Int(is_under(result.size, limit))
+          <= result.count(poses => have_same_items(placed, Shape.each_after(pieces, poses)))
+          <= 1
+      }
+    }
+  }
+
+  claim if succeeds and limit is some(most) { result.size <= max(most, 0) }
+  claim fails == (moves.grid == :squares and @leaves_plane(pieces))
+  claim succeeds or fails :not_flat
+
+  found = @distinct_packings(pieces, moves, no_turns, suits, fits, limit)
+  prove every placed: List<Shape<Label, Mark>> {
+    if @is_packed_with(placed, pieces, moves, suits, fits) {
+      found.count(poses => have_same_items(placed, Shape.each_after(pieces, poses)))
+        == @times_alike(placed, pieces, found, no_turns)
+    }
+  } by {
+    prove placed.is_empty() or any ours in @cells { ours.at == placed[0].cells[0].at }
+    prove every poses in found {
+      have_same_items(placed, Shape.each_after(pieces, poses))
+        == @are_alike(placed, Shape.each_after(pieces, poses), no_turns)
+    } by {
+      @alike_without_turns(placed, Shape.each_after(pieces, poses), no_turns)
+    }
+  }
+
+  found
 }
 
 // Compared by these, a packing is alike only to itself.
@@ -37,62 +73,122 @@ pub fn Shape.distinct_packings(
   fits: pure fn(Side<Label, Mark>, Side<Label, Mark>) -> Bool,
   limit: Int? = none,
 ) -> List<List<Pose>> fails ShapeError {
+  // Each packing can really be made.
+  claim if succeeds {
+    every poses in result { @can_be_packed(pieces, poses, moves, suits, fits) }
+  }
+
+  // No packing is alike to two that are listed, and each is alike to one unless the limit was
+  // reached.
+  claim if succeeds {
+    every placed: List<Shape<Label, Mark>> {
+      if @is_packed_with(placed, pieces, moves, suits, fits) {
+        Int(is_under(result.size, limit)) <= @times_alike(placed, pieces, result, compared_by) <= 1
+      }
+    }
+  }
+
+  claim if succeeds and limit is some(most) { result.size <= max(most, 0) }
+  claim fails
+    == ((moves.grid == :squares or compared_by.grid == :squares) and @leaves_plane(pieces))
+  claim succeeds or fails :not_flat
+
   are_squares = moves.grid == :squares or compared_by.grid == :squares
   if are_squares and not (@is_flat() and pieces.all(piece => piece.is_flat())) { fail :not_flat }
   if limit is some(most) and most <= 0 { return [] }
-  if pieces.is_empty() { return [[]] }
-  if pieces.any(piece => piece.cells.is_empty()) { return [] }
-  if pieces.sum(piece => i128(piece.cells.size)) > @cells.size { return [] }
+  if pieces.is_empty() {
+    proof @nothing_is_alike(Shape.each_after(pieces, []), compared_by)
+    return [[]]
+  }
 
-  puzzle = Puzzle.new(self, pieces, moves, suits)
-  symmetries = @symmetries(compared_by).filter(pose => pose != Pose {})
-  puzzle.solutions(symmetries, fits, limit).map(solution => puzzle.poses(solution))
+  prove every placed: List<Shape<Label, Mark>> {
+    if @is_packed_with(placed, pieces, moves, suits, fits) { @might_hold(pieces) }
+  } by {
+    @packing_needs_room(placed, pieces, moves, suits, fits)
+  }
+
+  if not @might_hold(pieces) { return [] }
+  @search_packings(pieces, moves, compared_by, suits, fits, limit)
 }
 
-// Returns the positions of each packing that none of the symmetries takes onto an earlier one.
-fn Puzzle.solutions(
+fn Shape.might_hold(self, pieces: [Shape<Label, Mark>]) -> Bool {
+  claim result
+    == ((every piece in pieces { not piece.cells.is_empty() })
+      and pieces.sum(piece => piece.cells.size) <= @cells.size)
+  claim never panics
+
+  pieces.all(piece => not piece.cells.is_empty())
+    and pieces.sum(piece => i128(piece.cells.size)) <= @cells.size
+}
+
+fn Shape.search_packings(
   self,
-  symmetries: [Pose],
+  pieces: [Shape<Label, Mark>],
+  moves: Moves,
+  compared_by: Moves,
+  suits: pure fn(Cell<Label, Mark>, Cell<Label, Mark>) -> Bool,
   fits: pure fn(Side<Label, Mark>, Side<Label, Mark>) -> Bool,
   limit: Int?,
-) -> List<List<Size>> {
-  proved require not @pieces.is_empty()
-  claim every solution in result { @is_solution(solution, fits) }
-
-  var search = Search.new(@positions.size), families = Families<Label, Mark> {}
-  var found = List<List<Size>>()
-  proof @search_can_start(search, fits)
-  while limit != found.size {
-    invariant @is_searched_by(search, fits)
-    invariant every each in found { @is_solution(each, fits) }
-
-    solution = @next_solution(edit search, fits) else break
-    if symmetries.any(symmetry => families.has_image(self, solution, symmetry)) { continue }
-    if not symmetries.is_empty() { families.add(self, solution) }
-    found.push(solution)
+) -> List<List<Pose>> fails ShapeError {
+  proved require not @cells.is_empty()
+    and not pieces.is_empty()
+    and every piece in pieces { not piece.cells.is_empty() }
+  proved require moves.grid == :cubes or not @leaves_plane(pieces)
+  claim succeeds and every poses in result { @can_be_packed(pieces, poses, moves, suits, fits) }
+  claim if succeeds {
+    every placed: List<Shape<Label, Mark>> {
+      if @is_packed_with(placed, pieces, moves, suits, fits) {
+        Int(limit != result.size) <= @times_alike(placed, pieces, result, compared_by) <= 1
+      }
+    }
   }
 
-  found
+  claim if succeeds and limit is some(most) and most >= 0 { result.size <= most }
+
+  puzzle = Puzzle.new(self, pieces, moves, suits)
+  symmetries = @other_symmetries(compared_by)
+  proof puzzle.can_be_compared(symmetries, self, pieces, moves, suits)
+  found = puzzle.solutions(symmetries, fits, limit)
+
+  var packings = List<List<Pose>>()
+  for done, solution in found {
+    invariant packings.size == done and every i, poses in packings {
+      puzzle.is_made_by(found[i], poses, self, pieces, moves, suits, fits)
+    }
+
+    proof puzzle.solution_meets_demand(solution, fits)
+    numbers = puzzle.assign(solution)
+    poses = puzzle.poses(numbers)
+    proof puzzle.solution_is_packing(solution, numbers, poses, self, pieces, moves, suits, fits)
+    packings.push(poses)
+  }
+
+  prove every placed: List<Shape<Label, Mark>> {
+    if @is_packed_with(placed, pieces, moves, suits, fits) {
+      Int(limit != found.size) <= @times_alike(placed, pieces, packings, compared_by) <= 1
+    }
+  } by {
+    puzzle.one_packing_is_alike(
+      placed,
+      found,
+      packings,
+      symmetries,
+      compared_by,
+      limit != found.size,
+      self,
+      pieces,
+      moves,
+      suits,
+      fits,
+    )
+  }
+
+  packings
 }
 
-// The shapes don't overlap, and each contact passes the face test with this shape's side first.
-pub spec fn Shape.admits(
-  self,
-  other: Shape<Label, Mark>,
-  fits: pure fn(Side<Label, Mark>, Side<Label, Mark>) -> Bool,
-) -> Bool {
-  every ours in @cells {
-    every theirs in other.cells { ours.admits(theirs, fits) }
-  }
-}
+fn Shape.other_symmetries(self, moves: Moves) -> List<Pose> {
+  proved require not @cells.is_empty()
+  claim @has_other_symmetries(result, moves) and every pose in result { @lands_on(self, pose) }
 
-spec fn Cell.admits(
-  self,
-  other: Cell<Label, Mark>,
-  fits: pure fn(Side<Label, Mark>, Side<Label, Mark>) -> Bool,
-) -> Bool {
-  opaque
-  @at != other.at and every face: Face {
-    if is_sum(other.at, @at, face.step()) { fits(@side(face), other.side(face.opposite())) }
-  }
+  @symmetries(moves).filter(pose => pose != Pose {})
 }

@@ -269,13 +269,56 @@ fn Puzzle.side(self, position: Position, cell: Size, face: Face) -> Side<Label, 
   }
 }
 
-// Gives each piece one of the positions of its kind, and returns the poses that take them there.
-fn Puzzle.poses(self, take chosen: List<Size>) -> List<Pose> {
-  var poses = List<Pose>()
-  for piece in @pieces {
-    at = chosen.find_where(number => @positions[number].kind == piece.kind)
+// Puts a solution's positions in the order of the pieces, so that each has one of its kind.
+fn Puzzle.assign(self, take numbers: List<Size>) -> List<Size> {
+  proved require numbers.size == @pieces.size and numbers.all_distinct(number => number)
+  proved require every number in numbers { number < @positions.size }
+  proved require every kind in 0..@kinds.size { @supply(numbers, kind) == @demand(kind) }
+  claim @is_assignment(result)
+    and result.all_distinct(number => number)
+    and have_same_items(result, old numbers)
+
+  var assigned = List<Size>()
+  for done, piece in @pieces {
+    invariant assigned.size == done and is_permutation(assigned + numbers, old numbers)
+    invariant every number in numbers { number < @positions.size }
+    invariant every i, number in assigned {
+      number < @positions.size and @kind_of(number) == @pieces[i].kind
+    }
+
+    invariant every kind in 0..@kinds.size {
+      @supply(numbers, kind) == @pieces[done..].count(each => each.kind == kind)
+    }
+
+    prove @supply(numbers, piece.kind) > 0
+    at = numbers.find_where(number => @positions[number].kind == piece.kind)
       else panic("each piece has a position")
-    poses.push(piece.pose.then(@positions[chosen.swap_remove(at)].pose))
+    assigned.push(numbers.swap_remove(at))
+  }
+
+  prove assigned + numbers == assigned
+  proof permutation_distinct(assigned, old numbers, number => number)
+  proof permutation_has_same_items(assigned, old numbers)
+  assigned
+}
+
+// Returns the poses that take the pieces, as they were given, to their positions.
+fn Puzzle.poses(self, numbers: [Size]) -> List<Pose> {
+  proved require @is_assignment(numbers)
+  claim @has_poses(numbers, result)
+
+  var poses = List<Pose>()
+  for done, piece in @pieces {
+    invariant poses.size == done and every i, pose in poses {
+      @pieces[i].pose.composes_to(@positions[numbers[i]].pose, pose)
+    }
+
+    position = @positions[numbers[done]]
+    prove position.pose.shift.is_within(2 * max_distance) by {
+      @kinds[position.kind].moving_limits_shift(@placed(numbers[done]), position.pose)
+    }
+
+    poses.push(piece.pose.then(position.pose))
   }
 
   poses
