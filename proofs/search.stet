@@ -289,3 +289,25 @@ proof fn Puzzle.search_can_start(
     if @is_solution(solution, fits) { search.leads_to(0, solution) }
   }
 }
+
+// No search from these counts of open positions takes more steps than this.
+spec fn steps_left(open_counts: [Size]) -> Int {
+  claim result >= 0
+
+  open_counts.sum(count => tree_size(count))
+}
+
+// Each open position is chosen or isn't.
+spec fn tree_size(count: Int) -> Int {
+  claim result >= 1
+
+  if count <= 0 { 1 } else { 1 + 2 * tree_size(count - 1) }
+}
+
+proof fn trees_grow(small: Int, large: Int) {
+  require 0 <= small <= large
+  decreases large
+  claim tree_size(small) <= tree_size(large)
+
+  if small < large { trees_grow(small, large - 1) }
+}

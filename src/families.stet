@@ -18,6 +18,7 @@ fn Puzzle.solutions(
   var found = List<List<Size>>()
   proof @search_can_start(search, fits)
   while limit != found.size {
+    decreases steps_left(search.open_counts)
     invariant @is_searched_by(search, fits) and @has_listed(found, search, symmetries, fits)
     invariant families.is_for(self) and (symmetries.is_empty() or families.remembers(found))
     invariant if limit is some(most) and most >= 0 { found.size <= most }

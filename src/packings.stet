@@ -35,6 +35,8 @@ pub fn Shape.packings(
   claim if succeeds and limit is some(most) { result.size <= max(most, 0) }
   claim fails == (moves.grid == :squares and @leaves_plane(pieces))
   claim succeeds or fails :not_flat
+  claim never panics
+  claim terminates
 
   found = @distinct_packings(pieces, moves, no_turns, suits, fits, limit)
   prove every placed: List<Shape<Label, Mark>> {
@@ -92,6 +94,8 @@ pub fn Shape.distinct_packings(
   claim fails
     == ((moves.grid == :squares or compared_by.grid == :squares) and @leaves_plane(pieces))
   claim succeeds or fails :not_flat
+  claim never panics
+  claim terminates
 
   are_squares = moves.grid == :squares or compared_by.grid == :squares
   if are_squares and not (@is_flat() and pieces.all(piece => piece.is_flat())) { fail :not_flat }

@@ -38,6 +38,7 @@ fn Puzzle.next_solution(
   proved require @is_searched_by(search, fits)
   claim @is_searched_by(search, fits)
   claim if result is some(found) { @is_solution(found, fits) }
+  claim result is none or steps_left(search.open_counts) < steps_left(old search.open_counts)
 
   // The search passes just the solution that it returns, and only returns none if none is left.
   claim every solution: List<Size> {
@@ -53,6 +54,8 @@ fn Puzzle.next_solution(
 
   // Any open position will do for the last piece.
   while search.chosen.size + 1 < @pieces.size or search.open().is_empty() {
+    decreases steps_left(search.open_counts)
+    invariant steps_left(search.open_counts) <= steps_left(old search.open_counts)
     invariant @is_searched_by(search, fits)
     invariant every solution: List<Size> {
       if @is_solution(solution, fits) {
@@ -86,6 +89,10 @@ fn Puzzle.advance(
 ) -> Bool {
   proved require @is_searched_by(search, fits)
   proved require search.chosen.size + 1 < @pieces.size or search.open().is_empty()
+  claim if result {
+    steps_left(search.open_counts) < steps_left(old search.open_counts)
+  }
+
   claim @is_searched_by(search, fits)
   claim every solution: List<Size> {
     if @is_solution(solution, fits) {
@@ -122,6 +129,7 @@ fn Search.open(self) -> [Size] { @order[..@open_counts[@chosen.size]] }
 fn Search.close(edit self, at: Size) -> Size {
   proved require at < @open().size
   claim (old self).closes_to(self, result) and @order.get(@open().size) == result
+  claim steps_left(@open_counts) + tree_size(@open().size) < steps_left(old @open_counts)
 
   last = @open_counts[@chosen.size] - 1
   @order.swap(at, last)
@@ -131,6 +139,7 @@ fn Search.close(edit self, at: Size) -> Size {
 
 fn Search.go_back(edit self) {
   proved require not @chosen.is_empty()
+  claim steps_left(@open_counts) < steps_left(old @open_counts)
   claim @is_above(old self, (old @chosen)[(old @chosen).size - 1])
   claim every solution: List<Size> {
     (old self).has_ahead(solution)
@@ -153,6 +162,7 @@ fn Puzzle.choose(
 ) {
   proved require @is_searched_by(search, fits) and search.chosen.size + 1 < @pieces.size
   proved require at < search.open().size and @needs(search.chosen, needed)
+  claim steps_left(search.open_counts) < steps_left(old search.open_counts)
   claim @is_searched_by(search, fits)
   claim every solution: List<Size> {
     if @is_solution(solution, fits) {
@@ -202,6 +212,8 @@ fn Puzzle.go_deeper(
     and every number in search.open() { number < @positions.size }
   proved require search.order.get(search.open().size) == first
   claim (old search).is_above(search, first)
+  claim steps_left(search.open_counts)
+    <= steps_left(old search.open_counts) + tree_size((old search).open().size)
   claim every number: Size {
     search.is_open(search.chosen.size, number)
       == ((old search).is_open(old search.chosen.size, number)
@@ -210,6 +222,7 @@ fn Puzzle.go_deeper(
 
   open_count = search.open().size
   kept = @move_usable_forward(edit search.order, open_count, first, is_last_of_kind, fits)
+  proof trees_grow(kept, open_count)
   search.chosen.push(first)
   search.open_counts.push(kept)
 }
