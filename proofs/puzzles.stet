@@ -145,6 +145,8 @@ spec fn Puzzle.cells_agree(
   j: Size,
   fits: pure fn(Side<Label, Mark>, Side<Label, Mark>) -> Bool,
 ) -> Bool {
+  opaque
+
   require @positions.has(a), i < a.slots.size, @positions.has(b), j < b.slots.size
 
   a.slots[i] != b.slots[j] and every face: Face {
@@ -172,7 +174,26 @@ proof fn Puzzle.slots_are_cells(self, number: Size) {
     every cell in @placed(number).cells {
       if from.moves_onto(cell, position.pose) { @has_cell(position, i, cell) }
     }
+  } by {
+    @moved_cell_is_in_slot(position, i, cell)
   }
+}
+
+proof fn Puzzle.moved_cell_is_in_slot(self, position: Position, i: Size, cell: Cell<Label, Mark>) {
+  require @positions.has(position), i < position.slots.size
+  require @kinds[position.kind].cells[i].moves_onto(cell, position.pose)
+  claim @has_cell(position, i, cell)
+
+  from = @kinds[position.kind].cells[i]
+  prove position.pose.takes(from.at, @slots[position.slots[i]].at)
+  prove cell.at == @slots[position.slots[i]].at
+  prove every face: Face { cell.side(face) == @side(position, i, face) } by {
+    from.marks.turned_from_source(position.pose.turn, face)
+  }
+}
+
+proof fn Marks.turned_from_source(self, turn: Turn, face: Face) {
+  claim @turned(turn).on(face) == @on(turn.source_of(face))
 }
 
 spec fn Puzzle.has_cell(self, position: Position, i: Int, cell: Cell<Label, Mark>) -> Bool {

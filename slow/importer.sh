@@ -40,6 +40,19 @@ fn ways<T: Key + Copy + Owned>(base: Shape<T, T>, piece: Shape<T, T>, moves: Mov
   base.placements(piece, moves, (ours, theirs) => ours.mark == theirs.mark)
 }
 
+fn solved<T: Key + Copy + Owned>(tray: Shape<T, T>, pieces: [Shape<T, T>]) -> List<List<Pose>> {
+  claim succeeds
+  claim never panics
+
+  tray.distinct_packings(
+    pieces,
+    cubes,
+    cubes,
+    (ours, theirs) => ours.label == theirs.label,
+    (ours, theirs) => ours.mark == theirs.mark,
+  )
+}
+
 pub fn with_plain_tiles(a: Shape<(), ()>, b: Shape<(), ()>) -> (Bool, (Int, Int), List<Pose>) {
   (is_same(a, b, squares), counts(a, squares), ways(a, b, squares))
 }
@@ -52,6 +65,18 @@ pub type Plug = stud | socket | axle(Int)
 
 pub fn with_variants(a: Shape<Plug, Plug>, b: Shape<Plug, Plug>) -> ((Int, Int), List<Pose>) {
   (counts(a, cubes), ways(a, b, cubes))
+}
+
+pub fn pack_plain(tray: Shape<(), ()>, pieces: [Shape<(), ()>]) -> List<List<Pose>> {
+  solved(tray, pieces)
+}
+
+pub fn pack_words(tray: Shape<Text, Text>, pieces: [Shape<Text, Text>]) -> List<List<Pose>> {
+  solved(tray, pieces)
+}
+
+pub fn pack_variants(tray: Shape<Plug, Plug>, pieces: [Shape<Plug, Plug>]) -> List<List<Pose>> {
+  solved(tray, pieces)
 }
 
 fn main() {}

@@ -244,13 +244,34 @@ fn Puzzle.can_join(
   claim result == @slots_agree(position, placed, fits)
 
   if position.slots.any(slot => cell_in[slot] is not none) { return false }
-  for cell, slot in position.slots {
-    for neighbor in @slots[slot].neighbors {
-      touched = cell_in[neighbor.slot] else continue
-      ours = @side(position, cell, neighbor.face)
-      theirs = @side(placed, touched, neighbor.face.opposite())
-      if not (fits(ours, theirs) and fits(theirs, ours)) { return false }
-    }
+  for cell in 0..position.slots.size {
+    if not @cell_fits(position, cell, placed, cell_in, fits) { return false }
+  }
+
+  true
+}
+
+// Tests the contacts that one cell of a position has with the placed piece.
+fn Puzzle.cell_fits(
+  self,
+  position: Position,
+  cell: Size,
+  placed: Position,
+  cell_in: [Size?],
+  fits: pure fn(Side<Label, Mark>, Side<Label, Mark>) -> Bool,
+) -> Bool {
+  proved require @positions.has(position) and @positions.has(placed)
+  proved require cell_in.size == @slots.size and placed.has_cells_in(cell_in)
+  proved require cell < position.slots.size and cell_in[position.slots[cell]] is none
+  claim result == every j in 0..placed.slots.size { @cells_agree(position, cell, placed, j, fits) }
+
+  slot = @slots[position.slots[cell]]
+  prove slot.has_neighbors(@slots.map(each => each.at))
+  for neighbor in slot.neighbors {
+    touched = cell_in[neighbor.slot] else continue
+    ours = @side(position, cell, neighbor.face)
+    theirs = @side(placed, touched, neighbor.face.opposite())
+    if not (fits(ours, theirs) and fits(theirs, ours)) { return false }
   }
 
   true

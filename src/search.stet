@@ -299,18 +299,32 @@ fn Puzzle.pick(self, open: [Size], needed: [Int]) -> Size? {
 
   // Dead ends show soonest at the kind or the slot that has the fewest choices, and that doesn't
   // depend on how the container lies. A slot settles less, the more of them may stay empty.
-  kind = fewest(List.filled_by(needed.size, each => if needed[each] > 0 {
-    of_kind[each] - needed[each] + 1
-  } else {
-    0
-  }))
-
+  kind = scarcest_kind(of_kind, needed)
   slot = fewest(in_slot)
-  if (of_kind[kind] - needed[kind]) / (spare_slots + 1) < in_slot[slot] {
+  proof @supply_covers_a_slot(open, kind)
+  prove @supply(open, kind) > 0 and @times_covered(open, slot) > 0
+  at = if (of_kind[kind] - needed[kind]) / (spare_slots + 1) < in_slot[slot] {
     open.find_where(number => @positions[number].kind == kind)
   } else {
     open.find_where(number => @positions[number].slots.has(slot))
   }
+
+  prove any number in open { @covers(number, slot) }
+  prove at is not none
+  at
+}
+
+// Of the kinds that are needed, returns the one with the fewest positions to spare.
+fn scarcest_kind(of_kind: [Int], needed: [Int]) -> Size {
+  proved require of_kind.size == needed.size and any count in needed { count > 0 }
+  proved require every kind, count in needed { 0 <= count <= of_kind[kind] < Int.max_value() }
+  claim result < needed.size and needed[result] > 0
+
+  fewest(List.filled_by(needed.size, kind => if needed[kind] > 0 {
+    of_kind[kind] - needed[kind] + 1
+  } else {
+    0
+  }))
 }
 
 // Returns how many of some positions are of each kind, and how many cover each slot.
