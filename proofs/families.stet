@@ -39,58 +39,151 @@ spec fn Puzzle.is_like(self, a: [Size], b: [Size], symmetries: [Pose]) -> Bool {
   have_same_items(a, b) or any symmetry in symmetries { @takes(symmetry, a, b) }
 }
 
-spec fn Families.is_for(self, puzzle: Puzzle<Label, Mark>) -> Bool {
+spec fn Images.is_for(self, puzzle: Puzzle<Label, Mark>) -> Bool {
   opaque
-  (every shape: Shape<Label, Mark> {
-    if @numbers.get(shape) is some(number) {
-      number < puzzle.positions.size and puzzle.shape_at(number) == shape
-    }
-  })
-    and every key in @listed {
-      key.strictly_sorted((a, b) => a < b)
-        and every number in key { @numbers.get(puzzle.shape_at(number)) == number }
+  puzzle.has_no_repeats()
+    and (every i, entry in @by_shape.entry_list() { entry.value == i })
+    and every number: Size {
+      every symmetry: Pose {
+        if @by_position.get((number, symmetry)) is some(id) {
+          puzzle.shape_at(number).stays_in_range(symmetry)
+            and @by_shape.get(puzzle.shape_at(number).after(symmetry)) == id
+        }
+      }
     }
 }
 
-spec fn Families.remembers(self, found: [List<Size>]) -> Bool {
-  opaque
-  (every key in @listed {
-    any solution in found { have_same_items(key, solution) }
-  })
-    and every solution in found {
-      any key in @listed { have_same_items(key, solution) }
+spec fn Images.extends(self, earlier: Images<Label, Mark>) -> Bool {
+  every source: (Size, Pose) {
+    if earlier.by_position.has(source) {
+      @by_position.get(source) == earlier.by_position.get(source)
     }
+  }
+}
+
+spec fn Images.has_key(self, key: [Size], solution: [Size], symmetry: Pose) -> Bool {
+  opaque
+
+  key.strictly_sorted((a, b) => a < b)
+    and (every number in solution {
+      any id in key { @by_position.get((number, symmetry)) == id }
+    })
+    and every id in key {
+      any number in solution { @by_position.get((number, symmetry)) == id }
+    }
+}
+
+spec fn Families.remembers(self, listed: [List<Size>]) -> Bool {
+  opaque
+  (every key in @keys {
+    any solution in listed { @images.has_key(key, solution, Pose {}) }
+  })
+    and every solution in listed {
+      any key in @keys { @images.has_key(key, solution, Pose {}) }
+    }
+}
+
+proof fn Families.new_ids_keep_keys(self, earlier: Families<Label, Mark>, listed: [List<Size>]) {
+  require earlier.remembers(listed), identical(@keys, earlier.keys), @images.extends(earlier.images)
+  claim @remembers(listed)
+
+  prove every key in @keys {
+    every solution in listed {
+      if earlier.images.has_key(key, solution, Pose {}) { @images.has_key(key, solution, Pose {}) }
+    }
+  }
 }
 
 proof fn Puzzle.order_is_ignored(self, symmetry: Pose, a: [Size], b: [Size], other: [Size]) {
   require have_same_items(a, b)
   claim @takes(symmetry, a, other) == @takes(symmetry, b, other)
-  claim @takes(symmetry, other, a) == @takes(symmetry, other, b)
 }
 
-// A symmetry takes some positions onto just those that are their images, and no two to the same
-// one.
-proof fn Puzzle.image_decides(self, symmetry: Pose, from: [Size], image: [Size], to: [Size]) {
-  require @has_no_repeats(), image.size == from.size, from.all_distinct(number => number)
-  require every number in from + image + to { number < @positions.size }
-  require every i, number in from { @shape_at(number).lands_on(@shape_at(image[i]), symmetry) }
-  claim @takes(symmetry, from, to) == have_same_items(image, to)
-  claim image.all_distinct(number => number)
+proof fn Images.ids_decide(
+  self,
+  puzzle: Puzzle<Label, Mark>,
+  a: Size,
+  pose_a: Pose,
+  b: Size,
+  pose_b: Pose,
+) {
+  require @is_for(puzzle), @by_position.has((a, pose_a)), @by_position.has((b, pose_b))
+  claim puzzle.shape_at(a).stays_in_range(pose_a) and puzzle.shape_at(b).stays_in_range(pose_b)
+  claim (@by_position.get((a, pose_a)) == @by_position.get((b, pose_b)))
+    == (puzzle.shape_at(a).after(pose_a) == puzzle.shape_at(b).after(pose_b))
+}
 
-  prove every i, a in from {
-    every b in to {
-      if @shape_at(a).lands_on(@shape_at(b), symmetry) { b == image[i] }
+// A symmetry takes no two positions to the same shape.
+proof fn Images.ids_differ(
+  self,
+  puzzle: Puzzle<Label, Mark>,
+  ids: [Size],
+  solution: [Size],
+  symmetry: Pose,
+) {
+  require @is_for(puzzle), puzzle.has_no_repeats(), solution.all_distinct(number => number)
+  require every number in solution { number < puzzle.positions.size }
+  require ids.size == solution.size,
+    every i, id in ids { @by_position.get((solution[i], symmetry)) == id }
+  claim ids.all_distinct(id => id)
+
+  prove every j in 0..ids.size {
+    every i in 0..j {
+      if ids[i] == ids[j] { solution[i] == solution[j] }
     }
   } by {
-    @shape_at(a).pose_decides_result(@shape_at(b), @shape_at(image[i]), symmetry)
+    @ids_decide(puzzle, solution[i], symmetry, solution[j], symmetry)
+    puzzle.shape_at(solution[i]).result_decides_start(
+      puzzle.shape_at(solution[j]),
+      puzzle.shape_at(solution[i]).after(symmetry),
+      symmetry,
+    )
+  }
+}
+
+proof fn Images.same_id_lands(
+  self,
+  puzzle: Puzzle<Label, Mark>,
+  from: Size,
+  symmetry: Pose,
+  to: Size,
+) {
+  require @is_for(puzzle), @by_position.has((from, symmetry)), @by_position.has((to, Pose {}))
+  claim (@by_position.get((from, symmetry)) == @by_position.get((to, Pose {})))
+    == puzzle.shape_at(from).lands_on(puzzle.shape_at(to), symmetry)
+
+  (a, b) = (puzzle.shape_at(from), puzzle.shape_at(to))
+  @ids_decide(puzzle, from, symmetry, to, Pose {})
+  b.stays_put()
+  b.pose_decides_result(b, b.after(Pose {}), Pose {})
+  if a.lands_on(b, symmetry) { a.pose_decides_result(b, a.after(symmetry), symmetry) }
+}
+
+proof fn Images.same_key_takes(
+  self,
+  puzzle: Puzzle<Label, Mark>,
+  image: [Size],
+  from: [Size],
+  symmetry: Pose,
+  key: [Size],
+  to: [Size],
+) {
+  require @is_for(puzzle), @has_key(image, from, symmetry), @has_key(key, to, Pose {})
+  claim (image == key) == puzzle.takes(symmetry, from, to)
+
+  prove every a in from {
+    every b in to {
+      (@by_position.get((a, symmetry)) == @by_position.get((b, Pose {})))
+        == puzzle.shape_at(a).lands_on(puzzle.shape_at(b), symmetry)
+    }
+  } by {
+    @same_id_lands(puzzle, a, symmetry, b)
   }
 
-  prove every j in 0..from.size {
-    every i in 0..j {
-      if image[i] == image[j] { from[i] == from[j] }
-    }
-  } by {
-    @shape_at(from[i]).result_decides_start(@shape_at(from[j]), @shape_at(image[i]), symmetry)
+  if puzzle.takes(symmetry, from, to) {
+    prove every id in image { key.has(id) }
+    prove every id in key { image.has(id) }
+    same_members_sorted(image, key, (a, b) => a < b)
   }
 }
 
@@ -127,24 +220,24 @@ spec fn Puzzle.has_listed(
     }
 }
 
-proof fn Families.images_decide(
+proof fn Families.keys_decide(
   self,
   puzzle: Puzzle<Label, Mark>,
-  found: [List<Size>],
+  listed: [List<Size>],
+  image: List<Size>,
   solution: [Size],
   symmetry: Pose,
 ) {
-  require @remembers(found)
-  claim (any key in @listed { puzzle.takes(symmetry, solution, key) })
-    == any each in found { puzzle.takes(symmetry, solution, each) }
+  require @images.is_for(puzzle), @remembers(listed), @images.has_key(image, solution, symmetry)
+  claim @keys.has(image) == any each in listed { puzzle.takes(symmetry, solution, each) }
 
-  prove every key in @listed {
-    every each in found {
-      if have_same_items(key, each) {
-        puzzle.takes(symmetry, solution, key) == puzzle.takes(symmetry, solution, each)
+  prove every key in @keys {
+    every each in listed {
+      if @images.has_key(key, each, Pose {}) {
+        (image == key) == puzzle.takes(symmetry, solution, each)
       }
     }
   } by {
-    puzzle.order_is_ignored(symmetry, key, each, solution)
+    @images.same_key_takes(puzzle, image, solution, symmetry, key, each)
   }
 }

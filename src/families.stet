@@ -20,7 +20,7 @@ fn Puzzle.solutions(
   while limit != found.size {
     decreases steps_left(search.open_counts)
     invariant @is_searched_by(search, fits) and @has_listed(found, search, symmetries, fits)
-    invariant families.is_for(self) and (symmetries.is_empty() or families.remembers(found))
+    invariant families.images.is_for(self) and (symmetries.is_empty() or families.remembers(found))
     invariant if limit is some(most) and most >= 0 { found.size <= most }
 
     next = @next_solution(edit search, fits) else break
@@ -29,14 +29,8 @@ fn Puzzle.solutions(
       not have_same_items(each, next) and not have_same_items(next, each)
     }
 
-    is_repeat = families.has_any_image(self, next, symmetries)
-    prove every symmetry in symmetries {
-      (any key in families.listed { @takes(symmetry, next, key) })
-        == any each in found { @takes(symmetry, next, each) }
-    } by {
-      families.images_decide(self, found, next, symmetry)
-    }
-
+    is_repeat =
+      not symmetries.is_empty() and not families.add(self, next, symmetries, proof_only(found))
     prove is_repeat == any each in found { @is_like(next, each, symmetries) }
     prove every solution: List<Size> {
       every each in found {
@@ -50,104 +44,106 @@ fn Puzzle.solutions(
       @order_is_ignored(symmetry, solution, next, each)
     }
 
-    if is_repeat { continue }
-    if not symmetries.is_empty() { families.add(self, next) }
-    found.push(next)
+    if not is_repeat { found.push(next) }
   }
 
   found
 }
 
 // The tests may accept a packing and refuse its image, and a mirror may take one piece onto
-// another. So no family's packing can be chosen in advance, and the listed ones are remembered.
+// another. So no family's packing can be chosen in advance, and the listed ones' keys are kept.
 type Families<Label: Key + Copy + Owned, Mark: Key + Copy + Owned> {
-  // The positions of each listed packing, in order.
-  listed: Set<List<Size>> = Set(),
-  // Each placed piece in those packings, with the number of its position.
-  numbers: Map<Shape<Label, Mark>, Size> = Map(),
+  keys: Set<List<Size>> = Set(),
+  images: Images<Label, Mark> = Images {},
 }
 
-fn Families.add(edit self, puzzle: Puzzle<Label, Mark>, solution: List<Size>) {
-  proved require @is_for(puzzle) and puzzle.has_no_repeats()
+// Adds a packing and returns true, unless a symmetry takes it onto one that's already listed.
+fn Families.add(
+  edit self,
+  puzzle: Puzzle<Label, Mark>,
+  solution: List<Size>,
+  symmetries: [Pose],
+  listed: ProofOnly<List<List<Size>>>,
+) -> Bool {
+  proved require @images.is_for(puzzle) and @remembers(listed)
+  proved require every symmetry in symmetries { puzzle.stays_in_range(symmetry) }
   proved require solution.all_distinct(number => number)
     and every number in solution { number < puzzle.positions.size }
-  claim @is_for(puzzle)
-  claim every found: List<List<Size>> {
-    if (old self).remembers(found) { @remembers(found + [solution]) }
+  claim result != any symmetry in symmetries {
+    any each in listed { puzzle.takes(symmetry, solution, each) }
   }
 
-  for done, number in solution {
-    invariant @is_for(puzzle)
-    invariant every i in 0..done { @numbers.get(puzzle.shape_at(solution[i])) == solution[i] }
+  claim @images.is_for(puzzle)
+  claim if result { @remembers(listed + [solution]) } else { @remembers(listed) }
 
-    prove puzzle.placed(number) == puzzle.shape_at(number)
-    @numbers[puzzle.placed(number)] = number
-  }
-
-  key = solution.sorted()
-  proof sorting_keeps_items(solution, key)
-  @listed.add(key)
-}
-
-// Says whether a symmetry of the container takes a packing onto one that's listed.
-fn Families.has_image(self, puzzle: Puzzle<Label, Mark>, solution: [Size], symmetry: Pose) -> Bool {
-  proved require @is_for(puzzle) and puzzle.has_no_repeats() and puzzle.stays_in_range(symmetry)
-  proved require solution.all_distinct(number => number)
-    and every number in solution { number < puzzle.positions.size }
-  claim result == any key in @listed { puzzle.takes(symmetry, solution, key) }
-
-  var image = List<Size>()
-  for done, number in solution {
-    invariant image.size == done and every i, each in image {
-      each < puzzle.positions.size
-        and puzzle.shape_at(solution[i]).lands_on(puzzle.shape_at(each), symmetry)
+  for done, symmetry in symmetries {
+    invariant @images.is_for(puzzle) and @remembers(listed)
+    invariant every i in 0..done {
+      every each in listed { not puzzle.takes(symmetries[i], solution, each) }
     }
 
-    placed = puzzle.placed(number)
-    prove placed == puzzle.shape_at(number)
-    moved = placed.moved_in_range(symmetry)
-    prove every other: Shape<Label, Mark> {
-      if placed.lands_on(other, symmetry) { other == moved }
-    } by {
-      placed.pose_decides_result(other, moved, symmetry)
-    }
-
-    image.push(@numbers.get(moved) else return false)
+    spec earlier = self
+    image = @images.key(puzzle, solution, symmetry)
+    proof @new_ids_keep_keys(earlier, listed)
+    proof @keys_decide(puzzle, listed, image, solution, symmetry)
+    if @keys.has(image) { return false }
   }
 
-  spec unsorted = image
-  sorted = image.sorted()
-  proof puzzle.image_decides(symmetry, solution, unsorted, sorted)
-  proof sorting_keeps_items(unsorted, sorted)
-  prove every key in @listed {
-    if puzzle.takes(symmetry, solution, key) { key == sorted }
-  } by {
-    puzzle.image_decides(symmetry, solution, unsorted, key)
-    same_members_sorted(key, sorted, (a, b) => a < b)
-  }
-
-  @listed.has(sorted)
+  spec earlier = self
+  key = @images.key(puzzle, solution, Pose {})
+  proof @new_ids_keep_keys(earlier, listed)
+  @keys.add(key)
+  true
 }
 
-// Says whether any of the symmetries does.
-fn Families.has_any_image(
-  self,
+// An id for each shape that a symmetry has made of a position. Many packings share a position, so
+// its cells are moved only once for each symmetry.
+type Images<Label: Key + Copy + Owned, Mark: Key + Copy + Owned> {
+  by_shape: Map<Shape<Label, Mark>, Size> = Map(),
+  by_position: Map<(Size, Pose), Size> = Map(),
+}
+
+// Returns the ids of a packing's placed pieces after a symmetry, in order.
+fn Images.key(
+  edit self,
   puzzle: Puzzle<Label, Mark>,
   solution: [Size],
-  symmetries: [Pose],
-) -> Bool {
-  proved require @is_for(puzzle)
-    and puzzle.has_no_repeats()
-    and every symmetry in symmetries { puzzle.stays_in_range(symmetry) }
+  symmetry: Pose,
+) -> List<Size> {
+  proved require @is_for(puzzle) and puzzle.stays_in_range(symmetry)
   proved require solution.all_distinct(number => number)
     and every number in solution { number < puzzle.positions.size }
-  claim result == any symmetry in symmetries {
-    any key in @listed { puzzle.takes(symmetry, solution, key) }
+  claim @is_for(puzzle) and @extends(old self) and @has_key(result, solution, symmetry)
+
+  var ids = List<Size>()
+  for done, number in solution {
+    invariant @is_for(puzzle) and @extends(old self)
+    invariant ids.size == done
+      and every i, id in ids { @by_position.get((solution[i], symmetry)) == id }
+
+    ids.push(@id(puzzle, number, symmetry))
   }
 
-  for symmetry in symmetries {
-    if @has_image(puzzle, solution, symmetry) { return true }
-  }
+  spec unsorted = ids
+  proof @ids_differ(puzzle, unsorted, solution, symmetry)
+  ids.sort()
+  proof sorting_keeps_items(unsorted, ids)
+  ids
+}
 
-  false
+fn Images.id(edit self, puzzle: Puzzle<Label, Mark>, number: Size, symmetry: Pose) -> Size {
+  proved require @is_for(puzzle)
+    and puzzle.stays_in_range(symmetry)
+    and number < puzzle.positions.size
+  claim @is_for(puzzle) and @extends(old self) and @by_position.get((number, symmetry)) == result
+
+  if @by_position.get((number, symmetry)) is some(known) { return known }
+
+  placed = puzzle.placed(number)
+  prove placed == puzzle.shape_at(number)
+  image = placed.moved_in_range(symmetry)
+  prove image == placed.after(symmetry)
+  id: Size = @by_shape.get_or_insert(image, @by_shape.size)
+  @by_position[(number, symmetry)] = id
+  id
 }

@@ -53,4 +53,5 @@ fn main() {
 
   check("5,000 dominoes", 5, 1m, () => distinct(tray(100, 100), dominoes(5000), limit: 5))
   check("one domino", 2 * 999 * 1000, 1m, () => all(tray(1000, 1000), dominoes(1)))
+  check("two large squares", 4599, 20s, () => distinct(tray(64, 64), [tray(30, 30), tray(30, 30)]))
 }
