@@ -106,5 +106,6 @@ spec fn is_sum(sum: Point, a: Point, b: Point) -> Bool {
 }
 
 spec fn Shape.stays_in_range(self, pose: Pose) -> Bool {
-  every cell in @cells { is_near(pose.turn.point(cell.at), origin.minus(pose.shift)) }
+  back = Point { x: -pose.shift.x, y: -pose.shift.y, z: -pose.shift.z }
+  every cell in @cells { is_near(pose.turn.point(cell.at), back) }
 }
