@@ -132,7 +132,6 @@ proof fn Images.ids_differ(
       if ids[i] == ids[j] { solution[i] == solution[j] }
     }
   } by {
-    @ids_decide(puzzle, solution[i], symmetry, solution[j], symmetry)
     puzzle.shape_at(solution[i]).result_decides_start(
       puzzle.shape_at(solution[j]),
       puzzle.shape_at(solution[i]).after(symmetry),
@@ -154,7 +153,6 @@ proof fn Images.same_id_lands(
 
   (a, b) = (puzzle.shape_at(from), puzzle.shape_at(to))
   @ids_decide(puzzle, from, symmetry, to, Pose {})
-  b.stays_put()
   b.pose_decides_result(b, b.after(Pose {}), Pose {})
   if a.lands_on(b, symmetry) { a.pose_decides_result(b, a.after(symmetry), symmetry) }
 }
@@ -180,23 +178,7 @@ proof fn Images.same_key_takes(
     @same_id_lands(puzzle, a, symmetry, b)
   }
 
-  if puzzle.takes(symmetry, from, to) {
-    prove every id in image { key.has(id) }
-    prove every id in key { image.has(id) }
-    same_members_sorted(image, key, (a, b) => a < b)
-  }
-}
-
-proof fn sorting_keeps_items(numbers: [Size], sorted: [Size]) {
-  require numbers.all_distinct(number => number), is_permutation(sorted, numbers)
-  require every j in 0..sorted.size {
-    every i in 0..j { sorted[i] <= sorted[j] }
-  }
-
-  claim sorted.strictly_sorted((a, b) => a < b) and have_same_items(sorted, numbers)
-
-  permutation_distinct(sorted, numbers, number => number)
-  permutation_has_same_items(sorted, numbers)
+  if puzzle.takes(symmetry, from, to) { same_members_sorted(image, key, (a, b) => a < b) }
 }
 
 // Every solution that the search has passed is like one that's listed, and no two of those are

@@ -16,18 +16,14 @@ proof fn Shape.identity_keeps_items(a: [Shape<Label, Mark>], b: [Shape<Label, Ma
   prove every ours in a {
     every theirs in b { ours.lands_on(theirs, Pose {}) == (ours == theirs) }
   } by {
-    ours.stays_put()
     if ours.lands_on(theirs, Pose {}) { ours.pose_decides_result(ours, theirs, Pose {}) }
   }
-
-  prove if Shape.all_move_onto(a, b, Pose {}) { have_same_items(a, b) }
 }
 
 proof fn Puzzle.takes_layouts(self, symmetry: Pose, a: [Size], b: [Size]) {
   claim @takes(symmetry, a, b) == Shape.all_move_onto(@layout(a), @layout(b), symmetry)
 
   prove every i, number in a { @layout(a)[i] == @shape_at(number) }
-  prove every i, number in b { @layout(b)[i] == @shape_at(number) }
 }
 
 proof fn Puzzle.like_is_alike(
@@ -49,8 +45,8 @@ proof fn Puzzle.like_is_alike(
     @takes_layouts(symmetry, a, b)
   }
 
-  container.stays_put()
   prove container.has_symmetry(Pose {}, compared_by)
+
   Shape.identity_keeps_items(@layout(a), @layout(b))
   prove every i, number in a { @layout(a)[i] == @shape_at(number) }
   prove every i, number in b { @layout(b)[i] == @shape_at(number) }
@@ -92,7 +88,6 @@ proof fn Shape.images_are_alike(
   across = to_a.inverse().then(to_b)
   prove moves.turns.has(to_a.turn.inverse())
   @moves_across(self, to_a, self, to_b, across)
-  prove @has_symmetry(across, moves)
   prove every first in start {
     every ours in a {
       every theirs in b {
@@ -188,11 +183,6 @@ proof fn Puzzle.one_solution_is_alike(
     <= 1
 
   placed = @layout(solution)
-  prove every each in found {
-    every number in each { number < @positions.size }
-  } by {
-    prove @is_solution(each, fits)
-  }
 
   prove every each in found {
     @is_like(solution, each, symmetries) == container.are_alike(placed, @layout(each), compared_by)
@@ -294,8 +284,6 @@ proof fn Shape.alike_without_turns(
   require moves.turns.size == 1, a.is_empty() or not @cells.is_empty()
   claim @are_alike(a, b, moves) == have_same_items(a, b)
 
-  @stays_put()
-  prove @has_symmetry(Pose {}, moves)
   Shape.identity_keeps_items(a, b)
   prove every pose: Pose {
     if @has_symmetry(pose, moves) and Shape.all_move_onto(a, b, pose) { have_same_items(a, b) }
@@ -311,5 +299,4 @@ proof fn Shape.nothing_is_alike(self, nothing: [Shape<Label, Mark>], moves: Move
   }
 
   @stays_put()
-  prove @has_symmetry(Pose {}, moves)
 }

@@ -2,18 +2,11 @@
 
 part of orientations
 
-proof fn Shape.stays_put(self) {
-  claim @moves_onto(self, Pose {})
-
-  prove every cell in @cells { cell.moves_onto(cell, Pose {}) }
-}
+proof fn Shape.stays_put(self) { claim @moves_onto(self, Pose {}) }
 
 proof fn Shape.pose_decides_result(self, a: Shape<Label, Mark>, b: Shape<Label, Mark>, pose: Pose) {
   require @moves_onto(a, pose), @moves_onto(b, pose)
   claim a == b
-
-  prove every cell in a.cells { b.cells.has(cell) }
-  prove every cell in b.cells { a.cells.has(cell) }
 
   same_members_sorted(a.cells, b.cells, (first, second) => first.at < second.at)
 }
@@ -22,19 +15,6 @@ proof fn Shape.moving_limits_shift(self, moved: Shape<Label, Mark>, pose: Pose) 
   require @moves_onto(moved, pose), not (@cells.is_empty() and moved.cells.is_empty())
   claim pose.shift.is_within(2 * max_distance) and @stays_in_range(pose)
   claim not @cells.is_empty() and not moved.cells.is_empty()
-
-  if not moved.cells.is_empty() {
-    prove any from in @cells { from.moves_onto(moved.cells[0], pose) }
-  }
-
-  prove any to in moved.cells { @cells[0].moves_onto(to, pose) }
-}
-
-proof fn Shape.moving_keeps_size(self, moved: Shape<Label, Mark>, pose: Pose) {
-  require @moves_onto(moved, pose)
-  claim moved.cells.size == @cells.size
-
-  @moving_keeps_orientations(moved, pose, Turn.identity())
 }
 
 proof fn Shape.moves_back(self, moved: Shape<Label, Mark>, pose: Pose) {
@@ -51,8 +31,6 @@ proof fn Shape.moves_back(self, moved: Shape<Label, Mark>, pose: Pose) {
     every to in moved.cells {
       if from.moves_onto(to, pose) { to.moves_onto(from, pose.inverse()) }
     }
-  } by {
-    pose.inverse_undoes(from.at, to.at)
   }
 }
 
@@ -81,11 +59,8 @@ proof fn Shape.moving_keeps_reach(
   require moves.turns.has(pose.turn), @moves_onto(moved, pose), not @cells.is_empty()
   claim @can_become(end, moves) == moved.can_become(end, moves)
 
-  @moving_limits_shift(moved, pose)
   @moves_back(moved, pose)
-  prove moves.turns.has(pose.turn.inverse())
   @reaches_through(moved, pose, end, moves)
-  moved.reaches_through(self, pose.inverse(), end, moves)
 }
 
 proof fn Shape.reaches_through(
@@ -104,7 +79,6 @@ proof fn Shape.reaches_through(
   } by {
     middle.moving_limits_shift(end, second)
     @moves_on(middle, end, first, second)
-    prove moves.turns.has(first.turn.then(second.turn))
   }
 }
 
@@ -117,15 +91,9 @@ proof fn Shape.result_decides_start(
   require @moves_onto(moved, pose), other.moves_onto(moved, pose)
   claim self == other
 
-  if moved.cells.is_empty() {
-    @moving_keeps_size(moved, pose)
-    other.moving_keeps_size(moved, pose)
-    return
-  }
+  if moved.cells.is_empty() { return }
 
-  @moving_limits_shift(moved, pose)
   @moves_back(moved, pose)
-  other.moves_back(moved, pose)
   moved.pose_decides_result(self, other, pose.inverse())
 }
 
@@ -145,4 +113,13 @@ proof fn Shape.meeting_joins(
   other.stays_put()
   other.moving_keeps_reach(placed, theirs, other, moves)
   @moving_keeps_reach(placed, ours, other, moves)
+}
+
+proof fn Shape.is_already_oriented(self) {
+  require @is_at_origin()
+  claim @oriented(Turn.identity()) == self
+
+  if @cells.is_empty() { return }
+  @stays_put()
+  @one_place_at_origin(self, @oriented(Turn.identity()), Pose {}, @pose_at_origin(Turn.identity()))
 }

@@ -19,10 +19,7 @@ proof fn Puzzle.position_is_true(
     and @kinds[position.kind].moves_onto(placed, position.pose)
   claim @kinds[position.kind].can_become(placed, moves) and container.holds(placed, suits)
 
-  found = @positions.map(each => (each.kind, each.pose))
   prove placed == @placed(number)
-  prove found[number] == (position.kind, position.pose)
-  prove @kinds[position.kind].times_listed_as(position.kind, placed, found) >= 1
 }
 
 // A shape is a position of only one kind, and is listed for it once.
@@ -42,7 +39,6 @@ proof fn Puzzle.shape_decides_number(
   claim a == b
 
   (first, second, placed) = (@positions[a], @positions[b], @shape_at(a))
-  @position_is_true(a, container, shapes, moves, suits)
   @position_is_true(b, container, shapes, moves, suits)
   @kinds[first.kind].meeting_joins(first.pose, @kinds[second.kind], second.pose, placed, moves)
   @kinds[second.kind].meeting_joins(second.pose, @kinds[first.kind], first.pose, placed, moves)
@@ -91,10 +87,6 @@ proof fn Shape.contents_stay_in_range(
 ) {
   require @holds(placed, suits), @moves_onto(self, symmetry)
   claim placed.stays_in_range(symmetry)
-
-  prove any ours in @cells { ours.at == placed.cells[0].at }
-
-  @moving_limits_shift(self, symmetry)
 }
 
 spec fn Puzzle.number_of(self, placed: Shape<Label, Mark>) -> Size {
@@ -132,7 +124,6 @@ proof fn Puzzle.position_is_listed(
   prove @kinds[kind].times_listed_as(kind, placed, found) == 1
   if found.find_where(each => each.0 == kind and @kinds[kind].moves_onto(placed, each.1))
       is some(at) {
-    @position_is_true(at, container, shapes, moves, suits)
     @kinds[kind].pose_decides_result(placed, @shape_at(at), @positions[at].pose)
     prove range_list(0, @positions.size)[at] == at
     @shape_decides_number(at, number, container, shapes, moves, suits)
@@ -144,14 +135,6 @@ spec fn Puzzle.is_assignment(self, numbers: [Size]) -> Bool {
   numbers.size == @pieces.size and every i, number in numbers {
     number < @positions.size and @kind_of(number) == @pieces[i].kind
   }
-}
-
-proof fn Puzzle.assignment_meets_demand(self, numbers: [Size], kind: Int, end: Int) {
-  require @is_assignment(numbers), 0 <= end <= numbers.size
-  decreases end
-  claim @supply(numbers[..end], kind) == @pieces[..end].count(piece => piece.kind == kind)
-
-  if end > 0 { @assignment_meets_demand(numbers, kind, end - 1) }
 }
 
 proof fn Puzzle.packing_is_solution(
@@ -169,7 +152,6 @@ proof fn Puzzle.packing_is_solution(
   require numbers == placed.map(shape => @number_of(shape))
   claim @is_solution(numbers, fits) and @layout(numbers) == placed
 
-  prove placed.size == @pieces.size
   prove every i, number in numbers {
     number < @positions.size
       and @shape_at(number) == placed[i]
@@ -183,12 +165,7 @@ proof fn Puzzle.packing_is_solution(
       if i != j { @are_compatible(a, b, fits) and a != b }
     }
   } by {
-    prove @shape_at(a) == @placed(a) and @shape_at(b) == @placed(b)
     @compatible_share_no_slot(a, b, fits)
-  }
-
-  prove every kind in 0..@kinds.size { @supply(numbers, kind) == @demand(kind) } by {
-    @assignment_meets_demand(numbers, kind, numbers.size)
   }
 }
 
@@ -229,7 +206,6 @@ proof fn Puzzle.pose_reaches_position(
   (kind, first, second) =
     (@kinds[@pieces[piece].kind], @pieces[piece].pose, @positions[number].pose)
   @position_is_true(number, container, shapes, moves, suits)
-  shape.moving_limits_shift(kind, first)
   shape.poses_compose(kind, placed, first, second, pose)
   prove moves.turns.has(first.turn.then(second.turn))
   shape.moving_limits_shift(placed, pose)
@@ -287,10 +263,8 @@ proof fn Puzzle.solution_is_packing(
   } by {
     prove solution.has(a) and solution.has(b)
     prove @are_compatible(a, b, fits)
-    prove @shape_at(a) == @placed(a) and @shape_at(b) == @placed(b)
   }
 
-  prove placed == @layout(numbers)
   @layout_keeps_items(numbers, solution)
 }
 
@@ -312,7 +286,6 @@ proof fn Shape.packing_needs_room(
   claim every piece in pieces { not piece.cells.is_empty() }
   claim pieces.sum(piece => piece.cells.size) <= @cells.size
 
-  prove placed.size == pieces.size
   prove every i, piece in pieces { piece.cells.size == placed[i].cells.size } by {
     piece.can_become_its_orientations(placed[i], moves)
   }
@@ -333,7 +306,6 @@ proof fn Shape.packing_needs_room(
   }
 
   parts_fit(parts, @points())
-  prove pieces.map(piece => piece.cells.size) == parts.map(each => each.size)
 }
 
 spec fn Shape.points(self) -> [Point] {

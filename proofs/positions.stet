@@ -12,8 +12,6 @@ proof fn Shape.holds_once_shifted(
   require not piece.cells.is_empty(), piece.moves_onto(placed, Pose { shift })
   claim @holds(placed, suits) == @holds_after(piece, shift, suits)
 
+  // A shift changes only a cell's position, so the cell test gets the same cells either way.
   prove every cell in piece.cells { cell.marks.turned(Turn.identity()) == cell.marks }
-  prove any to in placed.cells { piece.cells[0].moves_onto(to, Pose { shift }) }
-  prove if @holds(placed, suits) { @holds_after(piece, shift, suits) }
-  prove if @holds_after(piece, shift, suits) { @holds(placed, suits) }
 }

@@ -150,11 +150,45 @@ spec fn Puzzle.cells_agree(
   require @positions.has(a), i < a.slots.size, @positions.has(b), j < b.slots.size
 
   a.slots[i] != b.slots[j] and every face: Face {
-    (ours, theirs) = (@side(a, i, face), @side(b, j, face.opposite()))
     if is_sum(@slots[b.slots[j]].at, @slots[a.slots[i]].at, face.step()) {
-      fits(ours, theirs) and fits(theirs, ours)
+      @contact_fits(a, i, face, b, j, fits)
     }
   }
+}
+
+spec fn Puzzle.contact_fits(
+  self,
+  a: Position,
+  i: Size,
+  face: Face,
+  b: Position,
+  j: Size,
+  fits: pure fn(Side<Label, Mark>, Side<Label, Mark>) -> Bool,
+) -> Bool {
+  opaque
+
+  require @positions.has(a), i < a.slots.size, @positions.has(b), j < b.slots.size
+
+  (ours, theirs) = (@side(a, i, face), @side(b, j, face.opposite()))
+  fits(ours, theirs) and fits(theirs, ours)
+}
+
+// The cells of `b` that touch a cell of `a` are just those in its slot's neighbors.
+proof fn Puzzle.neighbors_decide(
+  self,
+  a: Position,
+  i: Size,
+  b: Position,
+  cell_in: [Size?],
+  fits: pure fn(Side<Label, Mark>, Side<Label, Mark>) -> Bool,
+) {
+  require @positions.has(a), i < a.slots.size, @positions.has(b)
+  require cell_in.size == @slots.size, b.has_cells_in(cell_in), cell_in[a.slots[i]] is none
+  require @slots[a.slots[i]].has_neighbors(@slots.map(slot => slot.at))
+  claim (every j in 0..b.slots.size { @cells_agree(a, i, b, j, fits) })
+    == every neighbor in @slots[a.slots[i]].neighbors {
+      if cell_in[neighbor.slot] is some(j) { @contact_fits(a, i, neighbor.face, b, j, fits) }
+    }
 }
 
 // The cells of a placed piece are just those that its slots and sides describe.
@@ -185,8 +219,8 @@ proof fn Puzzle.moved_cell_is_in_slot(self, position: Position, i: Size, cell: C
   claim @has_cell(position, i, cell)
 
   from = @kinds[position.kind].cells[i]
-  prove position.pose.takes(from.at, @slots[position.slots[i]].at)
-  prove cell.at == @slots[position.slots[i]].at
+
+  // Without this step, an importer whose markings are a variant runs out of search.
   prove every face: Face { cell.side(face) == @side(position, i, face) } by {
     from.marks.turned_from_source(position.pose.turn, face)
   }

@@ -27,6 +27,8 @@ spec fn Puzzle.is_searched_by(
   search: Search,
   fits: pure fn(Side<Label, Mark>, Side<Label, Mark>) -> Bool,
 ) -> Bool {
+  opaque
+
   search.chosen.size < @pieces.size and every depth in 0..search.chosen.size + 1 {
     @is_partial(search.chosen[..depth], fits) and every number: Size {
       if search.is_open(depth, number) { @is_partial(search.chosen[..depth] + [number], fits) }
@@ -76,11 +78,6 @@ spec fn is_shuffled(order: [Size], before: [Size], count: Int) -> Bool {
 proof fn Search.only_deepest_leads(self, solution: [Size]) {
   require @leads_to(@chosen.size, solution), @chosen.all_distinct(number => number)
   claim every depth in 0..@chosen.size { not @leads_to(depth, solution) }
-
-  prove every depth in 0..@chosen.size { not @leads_to(depth, solution) } by {
-    prove solution.has(@chosen[depth]) and not @chosen[..depth].has(@chosen[depth])
-    prove not @is_open(depth, @chosen[depth])
-  }
 }
 
 // Closing a position gives up just the solutions that would add it to the chosen ones.
@@ -94,12 +91,7 @@ proof fn Search.closing_drops(self, later: Search, closed: Size, solution: [Size
   claim later.has_ahead(solution) == (@has_ahead(solution) and not is_dropped)
   claim if is_dropped { @has_ahead(solution) }
 
-  prove every depth in 0..@chosen.size {
-    later.leads_to(depth, solution) == @leads_to(depth, solution)
-  }
-
-  prove later.leads_to(@chosen.size, solution)
-    == (@leads_to(@chosen.size, solution) and not solution.has(closed))
+  // No other depth can still reach a solution that's dropped.
   if is_dropped { @only_deepest_leads(solution) }
 }
 
@@ -107,12 +99,6 @@ proof fn Search.deepening_adds(self, deeper: Search, last: Size, solution: [Size
   require @is_above(deeper, last)
   claim deeper.has_ahead(solution)
     == (@has_ahead(solution) or deeper.leads_to(deeper.chosen.size, solution))
-
-  prove every depth in 0..@chosen.size + 1 {
-    deeper.leads_to(depth, solution) == @leads_to(depth, solution)
-  } by {
-    prove deeper.chosen[..depth] == @chosen[..depth]
-  }
 }
 
 // Some of a solution's positions can be used together too.
@@ -140,12 +126,6 @@ proof fn Puzzle.open_is_new(
   require @is_searched_by(search, fits), search.is_open(search.chosen.size, number)
   claim @is_partial(search.chosen + [number], fits) and number < @positions.size
   claim search.chosen.all_distinct(each => each) and not search.chosen.has(number)
-
-  longer = search.chosen + [number]
-  prove search.chosen[..search.chosen.size] == search.chosen
-  prove @is_partial(longer, fits)
-  prove longer[search.chosen.size] == number
-    and every i, each in search.chosen { longer[i] == each }
 }
 
 // The solutions that closing a position gave up are just those that choosing it can reach.
@@ -163,27 +143,14 @@ proof fn Puzzle.choosing_keeps(
   claim end.has_ahead(solution) == start.has_ahead(solution)
 
   depth = start.chosen.size
-  @open_is_new(start, first, fits)
   start.closing_drops(middle, first, solution)
   middle.deepening_adds(end, first, solution)
-  prove start.chosen[..depth] == start.chosen
-    and end.chosen[..depth + 1] == end.chosen
-    and end.chosen[depth] == first
   if start.leads_to(depth, solution) and solution.has(first) {
-    prove every number in end.chosen { solution.has(number) }
     prove every number in solution {
       if not end.chosen.has(number) { end.is_open(depth + 1, number) }
     } by {
-      prove start.is_open(depth, number)
       @part_is_partial(end.chosen + [number], solution, fits)
     }
-
-    prove end.leads_to(depth + 1, solution)
-  }
-
-  if end.leads_to(depth + 1, solution) {
-    prove every i, number in start.chosen { end.chosen[i] == number and solution.has(number) }
-    prove start.leads_to(depth, solution) and solution.has(first)
   }
 }
 
@@ -216,18 +183,9 @@ proof fn Puzzle.finishing_drops(
     == Int(end.has_ahead(solution)) + Int(have_same_items(solution, start.chosen + [last]))
 
   (depth, found) = (start.chosen.size, start.chosen + [last])
-  @open_is_new(start, last, fits)
   start.closing_drops(end, last, solution)
-  prove start.chosen[..depth] == start.chosen
-    and found.has(last)
-    and every number in start.chosen { found.has(number) }
   if start.leads_to(depth, solution) and solution.has(last) {
     pigeonhole(found, number => number, solution)
-    prove have_same_items(solution, found)
-  }
-
-  prove if have_same_items(solution, found) {
-    start.leads_to(depth, solution) and solution.has(last)
   }
 }
 
@@ -244,10 +202,6 @@ proof fn Puzzle.dead_end_leads_nowhere(
   claim not search.leads_to(search.chosen.size, solution)
 
   if search.leads_to(search.chosen.size, solution) {
-    prove every number: Size {
-      if search.is_open(search.chosen.size, number) { search.open().has(number) }
-    }
-
     @solution_needs_room(solution, search.chosen, search.open(), needed, fits)
   }
 }
@@ -264,7 +218,6 @@ proof fn Puzzle.something_is_needed(
 
   @shortages_add_up(chosen, @kinds.size)
   prove @pieces.count(piece => piece.kind < @kinds.size) == @pieces.size
-  prove every kind in 0..@kinds.size { needed[kind] == @demand(kind) - @supply(chosen, kind) }
 }
 
 proof fn Puzzle.search_can_start(
@@ -280,18 +233,12 @@ proof fn Puzzle.search_can_start(
   }
 
   prove every kind in 0..@kinds.size { @demand(kind) >= 1 }
-  prove @is_partial(search.chosen[..0], fits)
-  prove every number: Size {
-    if number < @positions.size { @is_partial(search.chosen[..0] + [number], fits) }
-  }
-
-  prove every solution: List<Size> {
-    if @is_solution(solution, fits) { search.leads_to(0, solution) }
-  }
 }
 
 // No search from these counts of open positions takes more steps than this.
 spec fn steps_left(open_counts: [Size]) -> Int {
+  opaque
+
   claim result >= 0
 
   open_counts.sum(count => tree_size(count))

@@ -50,8 +50,6 @@ proof fn Puzzle.solution_meets_demand(
   claim every kind in 0..@kinds.size { @supply(solution, kind) == @demand(kind) }
 
   @shortages_add_up(solution, @kinds.size)
-  prove solution.count(number => @kind_of(number) < @kinds.size) == solution.size
-  prove @pieces.count(piece => piece.kind < @kinds.size) == @pieces.size
 }
 
 proof fn Puzzle.shortages_add_up(self, numbers: [Size], end: Int) {
@@ -74,12 +72,6 @@ proof fn Puzzle.shortages_add_up(self, numbers: [Size], end: Int) {
     piece => piece.kind == last,
     piece => piece.kind < end,
   )
-  counts_add(
-    numbers,
-    each => @kind_of(each) < last,
-    each => @kind_of(each) == last,
-    each => @kind_of(each) < end,
-  )
 }
 
 // If each of two positions can be added to the chosen ones, this says when both can.
@@ -98,19 +90,11 @@ proof fn Puzzle.adding_both(
       and not (@kind_of(second) == kind and @demand(kind) - @supply(chosen, kind) == 1))
 
   both = chosen + [first] + [second]
-  prove (chosen + [first]).has(first)
-    and (chosen + [second]).has(second)
-    and both.has(first)
-    and both.has(second)
-  prove first < @positions.size and second < @positions.size
-  prove @are_compatible(second, first, fits) == @are_compatible(first, second, fits)
-  prove both[chosen.size] == first and both[chosen.size + 1] == second
   prove every each in 0..@kinds.size {
     @supply(both, each) == @supply(chosen + [first], each) + Int(@kind_of(second) == each)
       and @supply(both, each) == @supply(chosen + [second], each) + Int(kind == each)
   }
 
-  prove @supply(chosen + [first], kind) == @supply(chosen, kind) + 1
   if @are_compatible(second, first, fits) { @compatible_share_no_slot(second, first, fits) }
 }
 
@@ -124,15 +108,12 @@ proof fn Puzzle.compatible_share_no_slot(
   claim a != b and every slot in @slots_of(a) { not @slots_of(b).has(slot) }
 
   @slots_decide(a, b, fits)
-  prove @cells_agree(@positions[a], 0, @positions[b], 0, fits)
 }
 
 // A list with no repeats has no more matches than one that has all its items.
 proof fn subset_counts_less(some_of: [Size], all: [Size], matches: fn(Size) -> Bool) {
   require some_of.all_distinct(number => number), every number in some_of { all.has(number) }
   claim some_of.count(matches) <= all.count(matches)
-
-  prove some_of.filter(matches).all_distinct(number => number)
 
   pigeonhole(some_of.filter(matches), number => number, all.filter(matches))
 }
@@ -155,7 +136,6 @@ proof fn parts_fit<T: Exact>(parts: [[T]], whole: [T]) {
   last = parts.last() else return
   parts_fit(parts[..parts.size - 1], whole.filter(item => not last.has(item)))
   pigeonhole(last, item => item, whole.filter(item => last.has(item)))
-  permutation_partition(whole, item => last.has(item), item => not last.has(item))
 }
 
 // The open positions are enough for each kind, and cover enough slots for all that's needed.
@@ -188,7 +168,6 @@ proof fn Puzzle.supply_covers_a_slot(self, open: [Size], kind: Int) {
 
   if open.first_where(each => @kind_of(each) == kind) is some(number) {
     slot = @positions[number].slots[0]
-    prove @covers(number, slot)
     prove @times_covered(open, slot) > 0
   }
 }
@@ -213,8 +192,6 @@ proof fn Puzzle.area_is_supplied(self, rest: [Size], needed: [Int], end: Int) {
   if end == 0 { return }
   @area_is_supplied(rest, needed, end - 1)
   @one_more_kind(rest, end - 1)
-  prove needed[end - 1] * @kinds[end - 1].cells.size
-    <= @supply(rest, end - 1) * @kinds[end - 1].cells.size
 }
 
 proof fn Puzzle.one_more_kind(self, rest: [Size], kind: Int) {
@@ -242,9 +219,6 @@ proof fn Puzzle.solution_needs_room(
 
   rest = solution.filter(number => open.has(number))
   prove solution.all_distinct(number => number)
-  prove rest.all_distinct(number => number)
-  prove every number in rest { open.has(number) and solution.has(number) }
-  prove every number in solution { (chosen + rest).has(number) }
   @solution_meets_demand(solution, fits)
   prove every kind, count in needed { count <= @supply(rest, kind) <= @supply(open, kind) } by {
     subset_counts_less(solution, chosen + rest, number => @kind_of(number) == kind)
@@ -253,11 +227,6 @@ proof fn Puzzle.solution_needs_room(
 
   @area_is_supplied(rest, needed, needed.size)
   @compatible_fit(rest, open, fits)
-  sum_le(
-    rest,
-    number => if @kind_of(number) < needed.size { @slots_of(number).size } else { 0 },
-    number => @slots_of(number).size,
-  )
 }
 
 proof fn Puzzle.compatible_fit(
@@ -284,8 +253,6 @@ proof fn Puzzle.compatible_fit(
   prove every number in rest {
     every slot in @slots_of(number) { @covered(open).has(slot) }
   } by {
-    prove @covers(number, slot)
-    prove @times_covered(open, slot) > 0
     prove 0 <= slot < @slots.size and range_list(0, @slots.size)[slot] == slot
   }
 

@@ -41,7 +41,7 @@ fn ways<T: Key + Copy + Owned>(base: Shape<T, T>, piece: Shape<T, T>, moves: Mov
 }
 
 fn solved<T: Key + Copy + Owned>(tray: Shape<T, T>, pieces: [Shape<T, T>]) -> List<List<Pose>> {
-  claim succeeds
+  claim succeeds and every poses in result { poses.size == pieces.size }
   claim never panics
 
   tray.distinct_packings(

@@ -77,7 +77,6 @@ fn Families.add(
   claim if result { @remembers(listed + [solution]) } else { @remembers(listed) }
 
   for done, symmetry in symmetries {
-    invariant @images.is_for(puzzle) and @remembers(listed)
     invariant every i in 0..done {
       every each in listed { not puzzle.takes(symmetries[i], solution, each) }
     }
@@ -117,7 +116,6 @@ fn Images.key(
 
   var ids = List<Size>()
   for done, number in solution {
-    invariant @is_for(puzzle) and @extends(old self)
     invariant ids.size == done
       and every i, id in ids { @by_position.get((solution[i], symmetry)) == id }
 
@@ -127,7 +125,6 @@ fn Images.key(
   spec unsorted = ids
   proof @ids_differ(puzzle, unsorted, solution, symmetry)
   ids.sort()
-  proof sorting_keeps_items(unsorted, ids)
   ids
 }
 

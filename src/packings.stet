@@ -156,6 +156,7 @@ fn Shape.search_packings(
 
   var packings = List<List<Pose>>()
   for done, solution in found {
+    // Each packing has the placed pieces of the solution at its index.
     invariant packings.size == done and every i, poses in packings {
       puzzle.is_made_by(found[i], poses, self, pieces, moves, suits, fits)
     }

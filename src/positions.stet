@@ -79,7 +79,6 @@ fn Shape.inner_corners(
   first = piece.cells[0].at
   var corners = List<Point>()
   for done, ours in @cells {
-    invariant corners.all_distinct(corner => corner)
     invariant every shift: Point {
       corners.has(shift)
         == (@holds_after(piece, shift, suits)
@@ -90,7 +89,6 @@ fn Shape.inner_corners(
     if @accepts(piece, corner, suits) { corners.push(corner) }
   }
 
-  prove every shift: Point { corners.has(shift) == @holds_after(piece, shift, suits) }
   prove every placed: Shape<Label, Mark> {
     if placed.oriented(Turn.identity()) == piece {
       corners.has(placed.corner()) == @holds(placed, suits)

@@ -73,25 +73,15 @@ fn Shape.sort_into_kinds(
 
   var kinds = List<Shape<Label, Mark>>(), pieces = List<Piece>()
   for done, shape in shapes {
+    // No kind can become another, so a placed piece is of only one kind.
     invariant Shape.are_kinds(kinds, moves) and pieces.size == done
-    invariant every kind in 0..kinds.size {
-      any piece in pieces { piece.kind == kind }
-    }
 
-    invariant every kind in kinds { kind.oriented(Turn.identity()) == kind }
-    invariant every i, piece in pieces {
-      shapes[i].is_piece(piece, kinds, moves) and is_near(piece.pose.shift, origin)
-    }
-
-    invariant if (every each in shapes { each.is_flat() }) {
-      every kind in kinds { kind.is_flat() }
-    }
+    invariant every kind in kinds { kind.is_at_origin() }
 
     if shape.as_one_of(kinds, moves) is some(piece) {
       pieces.push(piece)
     } else {
       (pose, kind) = (shape.pose_at_origin(Turn.identity()), shape.oriented(Turn.identity()))
-      proof shape.moving_keeps_orientations(kind, pose, Turn.identity())
       prove every other in kinds { not kind.can_become(other, moves) } by {
         shape.reaches_through(kind, pose, other, moves)
       }
@@ -107,7 +97,7 @@ fn Shape.sort_into_kinds(
 
 // Finds the kind that's one of this shape's orientations.
 fn Shape.as_one_of(self, kinds: [Shape<Label, Mark>], moves: Moves) -> Piece? {
-  proved require every kind in kinds { kind.oriented(Turn.identity()) == kind }
+  proved require every kind in kinds { kind.is_at_origin() }
   claim if result is some(piece) {
     @is_piece(piece, kinds, moves) and is_near(piece.pose.shift, origin)
   }
@@ -121,6 +111,7 @@ fn Shape.as_one_of(self, kinds: [Shape<Label, Mark>], moves: Moves) -> Piece? {
   }
 
   prove every kind in kinds { not @can_become(kind, moves) } by {
+    kind.is_already_oriented()
     @can_become_its_orientations(kind, moves)
   }
 
@@ -267,7 +258,17 @@ fn Puzzle.cell_fits(
 
   slot = @slots[position.slots[cell]]
   prove slot.has_neighbors(@slots.map(each => each.at))
-  for neighbor in slot.neighbors {
+
+  // Without this step, an importer whose labels are a variant runs out of search.
+  proof @neighbors_decide(position, cell, placed, cell_in, fits)
+  for done, neighbor in slot.neighbors {
+    // Each contact that has been tested fits.
+    invariant every earlier in slot.neighbors[..done] {
+      if cell_in[earlier.slot] is some(j) {
+        @contact_fits(position, cell, earlier.face, placed, j, fits)
+      }
+    }
+
     touched = cell_in[neighbor.slot] else continue
     ours = @side(position, cell, neighbor.face)
     theirs = @side(placed, touched, neighbor.face.opposite())
@@ -335,9 +336,7 @@ fn Puzzle.poses(self, numbers: [Size]) -> List<Pose> {
     }
 
     position = @positions[numbers[done]]
-    prove position.pose.shift.is_within(2 * max_distance) by {
-      @kinds[position.kind].moving_limits_shift(@placed(numbers[done]), position.pose)
-    }
+    prove position.pose.shift.is_within(2 * max_distance)
 
     poses.push(piece.pose.then(position.pose))
   }

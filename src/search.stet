@@ -56,7 +56,6 @@ fn Puzzle.next_solution(
   while search.chosen.size + 1 < @pieces.size or search.open().is_empty() {
     decreases steps_left(search.open_counts)
     invariant steps_left(search.open_counts) <= steps_left(old search.open_counts)
-    invariant @is_searched_by(search, fits)
     invariant every solution: List<Size> {
       if @is_solution(solution, fits) {
         search.has_ahead(solution) == (old search).has_ahead(solution)
@@ -68,7 +67,6 @@ fn Puzzle.next_solution(
 
   spec start = search
   last = search.close(search.open().size - 1)
-  proof @open_is_new(start, last, fits)
   prove every solution: List<Size> {
     if @is_solution(solution, fits) {
       Int(start.has_ahead(solution))
@@ -101,7 +99,6 @@ fn Puzzle.advance(
   }
 
   needed = @still_needed(search.chosen)
-  prove search.chosen[..search.chosen.size] == search.chosen
   proof @something_is_needed(search.chosen, needed, fits)
   prove every number in search.open() { number < @positions.size } by {
     @open_is_new(search, number, fits)
@@ -144,8 +141,6 @@ fn Search.go_back(edit self) {
   claim every solution: List<Size> {
     (old self).has_ahead(solution)
       == (@has_ahead(solution) or (old self).leads_to(old @chosen.size, solution))
-  } by {
-    @deepening_adds(old self, (old @chosen)[(old @chosen).size - 1], solution)
   }
 
   @open_counts.truncate(@chosen.size)
@@ -184,7 +179,6 @@ fn Puzzle.choose(
       search.is_open(search.chosen.size, number) == @is_partial(search.chosen + [number], fits)
     }
   } by {
-    @open_is_new(middle, number, fits)
     @adding_both(middle.chosen, first, number, fits)
   }
 
@@ -197,7 +191,6 @@ fn Puzzle.choose(
   }
 
   prove every depth in 0..search.chosen.size { search.chosen[..depth] == middle.chosen[..depth] }
-  prove search.chosen[..search.chosen.size] == search.chosen
 }
 
 // Chooses a position that's closed, and leaves open just those that can be used along with it.
@@ -249,7 +242,8 @@ fn Puzzle.move_usable_forward(
   var kept: Size = 0
   for at in 0..count {
     invariant kept <= at and is_shuffled(order, old order, count)
-    invariant every i in 0..count { order[i] < @positions.size }
+
+    // Of the positions that have been tested, the usable ones come first.
     invariant every i in 0..at {
       @stays_open(order[i], first, is_last_of_kind, fits) == (i < kept)
     }
