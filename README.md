@@ -1,5 +1,5 @@
 # orientations
-Exact quarter turns and mirrors for shapes made of labeled squares or cubes, for building kits, block editors and packing puzzles. It gives a shape's canonical form, its distinct orientations and its symmetries, and lists every way that two shapes can meet. There's no floating point.
+Exact quarter turns and mirrors for shapes made of labeled squares or cubes, for building kits, block editors and packing puzzles. It gives a shape's canonical form, its distinct orientations and its symmetries, and lists every way that two shapes can meet, or that pieces can be packed into a tray or a box. There's no floating point.
 
 Add it to a Stet project with `stet add DIR blocks/orientations`, where DIR is this folder.
 
@@ -60,6 +60,45 @@ Make a `Turn` with `Turn.identity()`, `Turn.about(axis, quarters)` or `Turn.mirr
 | `squares`, `squares_with_mirrors` | 4, 8. Squares lie at z = 0, and meet only at their edges. |
 | `Moves.generated_by(grid, turns)` | Any other group. `Moves.generated_by(:cubes, [Turn.about(:z)])` keeps bricks upright. |
 
+## Packing
+A container is any shape, whose cells are the room to fill. It may have holes or separate parts. This solves the Soma cube:
+
+```stet
+import blocks/orientations { Point, Shape, cubes, cubes_with_mirrors }
+
+fn block(points: [Point]) -> Shape<(), ()> { Shape<(), ()>.filled(points, ()) }
+
+test "the Soma cube has 240 solutions" {
+  box = block(List.filled_by(27, i => Point(i % 3, i / 3 % 3, i / 9)))
+
+  // Each other piece is the bent one with a fourth cube.
+  bent = block([Point(0, 0), Point(1, 0), Point(0, 1)])
+  fourth = [Point(2, 0), Point(-1, 0), Point(1, -1), Point(0, 0, 1), Point(1, 0, 1), Point(0, 1, 1)]
+  pieces = fourth.map(at => bent.joined(block([at]))) + [bent]
+
+  // The pieces can only be rotated, but a solution and its mirror image count as one.
+  solutions =
+    box.distinct_packings(pieces, cubes, cubes_with_mirrors, (_, _) => true, (_, _) => true)
+  expect solutions.size == 240
+
+  var built = block([])
+  for i, pose in solutions[0] { built = built.joined(pieces[i].moved(pose)) }
+  expect built == box
+}
+```
+
+| Call on a container | What it returns |
+|-|-|
+| `positions(piece, moves, suits)` | The poses that put every cell of `piece` on a cell of the container, and pass `suits` there |
+| `packings(pieces, moves, suits, fits, limit)` | The ways to put every piece in one of its positions, with no overlap, so that each contact between two pieces passes `fits` both ways round. Each has one pose for each piece, as it was given. |
+| `distinct_packings(pieces, moves, compared_by, suits, fits, limit)` | One packing from each family. Two are in the same family if one of the container's `symmetries(compared_by)` takes one's placed pieces onto the other's, with their labels and markings. |
+
+- `suits` gets the container's `Cell`, and then the piece's as it would be after the move.
+- Cells may stay empty, pieces needn't touch, and the container makes no contacts.
+- Poses that leave a piece identical count as one, and so do packings that leave the same set of placed pieces. To tell two identical pieces apart, give them different labels.
+- `limit` is optional. With `limit: 5`, you get the first five of the whole list, and the search stops there.
+- These calls fail only with `:not_flat`, if some of the moves are for squares, and the container or a piece isn't at z = 0.
+
 ## Sizes
 A cell can be up to 10^18 from the origin and from its shape's other cells, along each axis. A call that would put one farther fails. Arithmetic on bare Points and Poses panics if it overflows, as an Int's does. So does a coordinate that's the lowest Int, which has no mirror image.
 
@@ -76,6 +115,18 @@ No call searches empty space. `canonical` sorts the cells once for each turn, wh
 | Two rods of 8,000 | One face of each | 3 | 60 s | 23 MB |
 | Two strips of 2 by 4,000 | One row of faces on each | 8,001 | 90 s | 1.6 GB |
 
+`positions` tries each orientation of the piece at each cell of the container. Both lists of packings first find and hold every position of every different piece, even with a limit. Placing a piece then takes a pass over the positions that are left, so time grows with the square of a large number of pieces. `distinct_packings` makes the same search as `packings`, and also holds the cells of each placed piece that it meets. Packing is a hard problem, so even one packing can take very long to find or to rule out. These were measured with tests that accept everything:
+
+| Puzzle | Packings | Time | Memory | Distinct, with mirrors | Time | Memory |
+|-|-|-|-|-|-|-|
+| The Soma cube | 11,520 | 0.4 s | 4 MB | 240 | 0.4 s | 3 MB |
+| The 12 pentominoes in 6 by 10, or 10 by 6, with mirrors | 9,356 | 15 s | 5 MB | 2,339 | 15 s | 4 MB |
+| 28 dominoes in 7 by 8 | 1,292,697 | 2 s | 1.4 GB | 324,617 | 3 s | 350 MB |
+| One domino in 1,000 by 1,000 | 1,998,000 | 1 s | 560 MB | 250,000 | 8 s | 1.7 GB |
+| Two squares of 30 by 30 in 64 by 64 | 36,300 | 0.5 s | 19 MB | 4,599 | 2 s | 620 MB |
+
+With a limit of 5, filling a square tray took 3 ms or less for 50 dominoes, 0.6 s for 5,000, and 70 s and 70 MB for 45,000.
+
 ## What's proved
 - **Turns.** Two turns in a row move every point and face as their composition does, and an inverse undoes its turn. The same holds of poses, and composing two can't overflow if some cell is in range before, between and after them. `about` turns counterclockwise, `mirror` reverses one axis, and `is_mirrored` says whether a turn changes hands.
 - **Moves.** Every `Moves` is a group, with the identity first and no turn listed twice, and none stands squares on edge. `generated_by` gives the smallest group that has your turns. The four standard `Moves` have the right grid, and just their 24, 48, 4 or 8 turns.
@@ -85,16 +136,21 @@ No call searches empty space. `canonical` sorts the cells once for each turn, wh
 - **Symmetry.** `orientations` lists each orientation once, and `symmetries` each allowed pose that changes nothing. Both start with the identity, and their sizes multiply to the number of allowed turns. `poses_onto` lists each allowed pose that makes two shapes identical. For an empty shape, which any shift suits, those two list one pose for each turn.
 - **Contacts.** `contacts` lists each pair of faces that are pressed together once, and nothing else. `overlaps` is true just when two cells share a position.
 - **Placements.** Each pose that `placements` returns is allowed, touches, doesn't overlap, and passes your face test at all contacts. Every such placement is listed exactly once. It fails just when squares aren't at z = 0, or when such a placement is out of range.
-- **No panics.** The calls in the table of shapes, and `generated_by`, always end and never panic, if the same is true of the functions that you pass them.
+- **Positions.** Each pose that `positions` returns is allowed, and puts every cell of the piece on a cell of the container that passes your cell test. Every such position is listed exactly once.
+- **Packings.** Each packing in either list has an allowed pose for each piece, which puts it in one of its positions. No two pieces overlap, and each contact between two passes your face test both ways round. `packings` lists no set of placed pieces twice, and leaves none out unless it has reached the limit. Neither list is longer than its limit.
+- **Distinct packings.** No packing is alike to two that are listed. Each is alike to one, unless the list has reached the limit. The three calls on a container fail just when squares aren't at z = 0.
+- **No panics.** The calls on shapes and containers in the tables above, and `generated_by`, always end and never panic, if the same is true of the functions that you pass them.
 
 Where the proofs stop:
-- The proofs about shapes are checked for Int labels and markings, with any face test and any relabeling that has no effects, and for the demo's own calls. They aren't checked for every type. If a claim of yours relies on one, your `stet prove` checks it for your types. slow/importer.sh does that for `()`, Text and a variant, so run it after changing a proof.
+- The proofs about shapes are checked for Int labels and markings, with any face test, cell test or relabeling that has no effects, and for the calls in the demo and the scripts in test/. They aren't checked for every type. If a claim of yours relies on one, your `stet prove` checks it for your types. slow/importer.sh does that for `()`, Text and a variant, so run it after changing a proof.
 - They assume that memory and time don't run out, and take std's claims as given.
 - Other arithmetic on bare Points and Poses is checked for overflow at run time. What's proved of it covers the calls that return.
 
 These are only tested:
 - That `placements` needs little memory for thin or scattered shapes, if few contacts fit.
-- That the limit is 10^18. The proofs use whatever `max_distance` is.
+- That a limit gives the start of the unlimited list of packings, and that a distinct packing is the first of its family.
+- That the search stops at its limit, and doesn't start if the pieces have too many cells.
+- That the range is 10^18. The proofs use whatever `max_distance` is.
 - Other types of label and marking, and the text of turns, points and failures.
 
-The tests also compare the package with a slow model, with canonical forms that are written out, and with the published counts of polyominoes and polycubes. test/large.stet checks the answers for a million cells, and for the placements of two blocks of 1,000. No test checks the times or the megabytes above.
+The tests also compare the package with a slow model, with canonical forms that are written out, and with the published counts of polyominoes, polycubes and packings. test/large.stet checks the answers for a million cells, and for the placements of two blocks of 1,000. test/puzzles.stet checks that each list of the pentominoes' packings takes under a minute, and that 5 packings of 50 dominoes take under a second. No test checks the megabytes above, or the times more closely.
