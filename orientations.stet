@@ -1,5 +1,5 @@
 // Exact quarter turns and mirrors for shapes made of labeled squares or cubes, with canonical
-// forms, distinct orientations and the ways that two shapes can meet.
+// forms, distinct orientations, the ways that two shapes can meet, and the packings of a container.
 
 pub module
 
