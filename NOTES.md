@@ -1,7 +1,7 @@
 # Notes
 
 ## Open questions about the spec
-None.
+- When a shape that's turned in place has to move half a cell, which way does it go? The ticket doesn't say. For now its *middle cell* stays put. That's the position at its middle, rounded down along each axis. This keeps a shape from creeping as it's turned again and again (rule 12). It also holds at the edge of the range, so a turn can fail there although the other way would have fit.
 
 ## Rules that must always hold
 1. Turns are exact. Two turns in a row do what their composition does, and a turn's inverse undoes it.
@@ -13,6 +13,9 @@ None.
 7. Every listed position and packing can really be made: its turns are allowed, it's inside the container, nothing overlaps, and the caller's tests pass.
 8. Without a limit, no position or packing is left out. None is ever listed twice.
 9. Without a limit, every packing is alike to exactly one listed distinct packing.
+10. A shape turned in place is what the turn alone makes of it, only shifted.
+11. Its middle moves by at most half a cell along each axis, and not at all where the grid allows.
+12. Turning in place never makes a shape drift. Two turns in a row leave it where their composition does, and a turn's inverse puts it back.
 
 ## Other rules
 - A marking doesn't point anywhere. It goes with its face, and its value never changes, even in a mirror.
