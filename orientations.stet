@@ -4,7 +4,7 @@
 pub module
 
 part src/grid, src/turns, src/moves, src/cells, src/shapes, src/poses, src/symmetry
-part src/canonical, src/contacts, src/surfaces, src/placements, src/laws
+part src/in_place, src/canonical, src/contacts, src/surfaces, src/placements, src/laws
 part src/positions, src/puzzles, src/search, src/families, src/packings, src/packing_rules
 part proofs/poses, proofs/counting, proofs/ordering, proofs/placements, proofs/range
 part proofs/positions, proofs/moving, proofs/puzzles, proofs/solutions, proofs/search

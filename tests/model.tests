@@ -87,6 +87,34 @@ fn at_origin(points: Body) -> Body {
   shifted(points, [-low[0], -low[1], -low[2]])
 }
 
+// Turns the body, and then slides it a cell at a time until its middle is in the same cell as
+// before. A middle that's between two cells counts as in the lower one.
+pub fn turned_in_place(points: Body, turn: Turn) -> Body {
+  var placed = turned(points, turn)
+  start = middle(points) else return placed
+  for axis in 0..3 {
+    lowest = start[axis] - start[axis].floor_mod(4)
+    while middle(placed) is some(now) and not (lowest <= now[axis] < lowest + 4) {
+      var step = [0, 0, 0]
+      step[axis] = if now[axis] < lowest { 4 } else { -4 }
+      placed = shifted(placed, step)
+    }
+  }
+
+  placed
+}
+
+// Returns the center of the body's bounds, or none if it's empty.
+pub fn middle(points: Body) -> Vector? {
+  var center = [0, 0, 0]
+  for axis in 0..3 {
+    places = centers(points).map(at => at[axis])
+    center[axis] = ((try places.min()) + (try places.max())) / 2
+  }
+
+  center
+}
+
 // Tries every shift that could bring two samples together, and returns where the piece can lie.
 pub fn placements(
   fixed: Body,
