@@ -8,4 +8,4 @@ part src/in_place, src/canonical, src/contacts, src/surfaces, src/placements, sr
 part src/positions, src/puzzles, src/search, src/families, src/packings, src/packing_rules
 part proofs/poses, proofs/counting, proofs/ordering, proofs/placements, proofs/range
 part proofs/positions, proofs/moving, proofs/puzzles, proofs/solutions, proofs/search
-part proofs/families, proofs/packings, proofs/likeness
+part proofs/families, proofs/packings, proofs/likeness, proofs/in_place
