@@ -12,7 +12,7 @@ cd "$folder/kit"
 stet add "$package" blocks/orientations >/dev/null
 
 cat >src/main.stet <<'END'
-import blocks/orientations { Moves, Pose, Shape, cubes, squares }
+import blocks/orientations { Moves, Pose, Shape, Turn, cubes, squares }
 
 fn is_same<T: Key + Copy + Owned + Ordered>(a: Shape<T, T>, b: Shape<T, T>, moves: Moves) -> Bool {
   claim result == a.can_become(b, moves)
@@ -53,6 +53,23 @@ fn solved<T: Key + Copy + Owned>(tray: Shape<T, T>, pieces: [Shape<T, T>]) -> Li
   )
 }
 
+fn there_and_back<T: Key + Copy + Owned>(shape: Shape<T, T>, turn: Turn) -> Shape<T, T> {
+  claim if succeeds { result == shape }
+  claim never panics
+
+  turned = shape.turned_in_place(turn)
+  proof shape.inverse_undoes_in_place(turned, turn)
+  turned.turned_in_place(turn.inverse())
+}
+
+fn turned_twice<T: Key + Copy + Owned>(shape: Shape<T, T>, turn: Turn) -> Shape<T, T> {
+  claim if succeeds { shape.turned_in_place(turn.then(turn)) returns both and both == result }
+
+  turned = shape.turned_in_place(turn)
+  proof shape.turns_in_place_compose(turned, turn, turn)
+  turned.turned_in_place(turn)
+}
+
 pub fn with_plain_tiles(a: Shape<(), ()>, b: Shape<(), ()>) -> (Bool, (Int, Int), List<Pose>) {
   (is_same(a, b, squares), counts(a, squares), ways(a, b, squares))
 }
@@ -77,6 +94,18 @@ pub fn pack_words(tray: Shape<Text, Text>, pieces: [Shape<Text, Text>]) -> List<
 
 pub fn pack_variants(tray: Shape<Plug, Plug>, pieces: [Shape<Plug, Plug>]) -> List<List<Pose>> {
   solved(tray, pieces)
+}
+
+pub fn turn_plain(shape: Shape<(), ()>, turn: Turn) -> Shape<(), ()> {
+  turned_twice(there_and_back(shape, turn), turn)
+}
+
+pub fn turn_words(shape: Shape<Text, Text>, turn: Turn) -> Shape<Text, Text> {
+  turned_twice(there_and_back(shape, turn), turn)
+}
+
+pub fn turn_variants(shape: Shape<Plug, Plug>, turn: Turn) -> Shape<Plug, Plug> {
+  turned_twice(there_and_back(shape, turn), turn)
 }
 
 fn main() {}

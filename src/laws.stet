@@ -53,3 +53,44 @@ pub proof fn Pose.inverse_undoes(self, start: Point, end: Point) {
   require @takes(start, end)
   claim @inverse().takes(end, start) and @inverse().turn == @turn.inverse()
 }
+
+// Turning in place never makes a shape drift. Two turns in a row have the pose of their
+// composition, and give the same shape.
+pub proof fn Shape.turns_in_place_compose(
+  self,
+  turned: Shape<Label, Mark>,
+  first: Turn,
+  second: Turn,
+) {
+  require @moves_onto(turned, @pose_in_place(first))
+  claim @pose_in_place(first).then(turned.pose_in_place(second)) returns _
+  claim @pose_in_place(first).then(turned.pose_in_place(second))
+    == @pose_in_place(first.then(second))
+  claim if turned.turned_in_place(second) returns end {
+    @turned_in_place(first.then(second)) returns both and both == end
+  }
+
+  @poses_in_place_compose(turned, first, second)
+  whole = @pose_in_place(first.then(second))
+  if turned.turned_in_place(second) returns end {
+    @poses_compose(turned, end, @pose_in_place(first), turned.pose_in_place(second), whole)
+    prove @stays_in_range(whole)
+    if @turned_in_place(first.then(second)) returns both { @pose_decides_result(end, both, whole) }
+  }
+}
+
+// A turn's inverse puts the shape back where it was, and can't fail.
+pub proof fn Shape.inverse_undoes_in_place(self, turned: Shape<Label, Mark>, turn: Turn) {
+  require @moves_onto(turned, @pose_in_place(turn))
+  claim turned.turned_in_place(turn.inverse()) returns back and back == self
+
+  pose = @pose_in_place(turn)
+  @poses_in_place_compose(turned, turn, turn.inverse())
+  prove @pose_in_place(Turn.identity()) == Pose {}
+  prove turned.pose_in_place(turn.inverse()) == pose.inverse()
+  @moves_back(turned, pose)
+  prove turned.stays_in_range(pose.inverse())
+  if turned.turned_in_place(turn.inverse()) returns back {
+    turned.pose_decides_result(self, back, pose.inverse())
+  }
+}
