@@ -1,5 +1,5 @@
 // Runs the package at the sizes that README.md gives. The generated tests only reach a few cells.
-import orientations { Cell, Marks, Point, Pose, Shape, Turn, cubes }
+import orientations { Bounds, Cell, Marks, Point, Pose, Shape, Turn, cubes }
 
 type Block = Shape<Int, Int>
 data Wrong { what: Text }
@@ -30,6 +30,13 @@ fn check_a_million_cells() {
 
   tower = lower.joined(upper)
   check("the joined cells", tower.cells.count(cell => cell.marks.up == 1) == 2_000_000)
+
+  fallen = tower.turned_in_place(Turn.about(:x))
+  check(
+    "the turned bounds",
+    fallen.bounds() == Bounds { low: Point(0, -50, 50), high: Point(99, 149, 149) },
+  )
+  check("the turn back", fallen.turned_in_place(Turn.about(:x, -1)) == tower)
 }
 
 // On each of six sides, two faces of 10 by 10 can overlap in 19 by 19 ways.
