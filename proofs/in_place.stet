@@ -30,10 +30,6 @@ proof fn Shape.moving_moves_middle_along(
   claim after.twice_middle(face)
     == before.twice_middle(pose.turn.source_of(face)) + 2 * pose.shift.along(face)
 
-  @starts_at_bounds(before, pose.turn.source_of(face))
-  @starts_at_bounds(before, pose.turn.source_of(face.opposite()))
-  moved.starts_at_bounds(after, face)
-  moved.starts_at_bounds(after, face.opposite())
   @moving_moves_start(moved, pose, face, before.start(pose.turn.source_of(face)), after.start(face))
   @moving_moves_start(
     moved,
@@ -48,11 +44,6 @@ spec fn Bounds.start(self, direction: Face) -> Int {
   min(@low.along(direction), @high.along(direction))
 }
 
-proof fn Shape.starts_at_bounds(self, box: Bounds, direction: Face) {
-  require Cell.just_fit_in(@cells, box)
-  claim @starts_at(direction, box.start(direction))
-}
-
 proof fn Shape.moving_moves_start(
   self,
   moved: Shape<Label, Mark>,
@@ -64,14 +55,6 @@ proof fn Shape.moving_moves_start(
   require @moves_onto(moved, pose), not @cells.is_empty()
   require @starts_at(pose.turn.source_of(face), before), moved.starts_at(face, after)
   claim after == before + pose.shift.along(face)
-
-  prove every from in @cells {
-    every to in moved.cells {
-      if from.moves_onto(to, pose) {
-        to.at.along(face) == from.at.along(pose.turn.source_of(face)) + pose.shift.along(face)
-      }
-    }
-  }
 }
 
 // Both ways keep the middle cell, and only one shift does that after a given turn.
