@@ -37,6 +37,7 @@ A `Shape<Label, Mark>` is a set of cells. Each has a position, a label, and an o
 |-|-|
 | `Shape.new(cells)`, `Shape.filled(points, label)` | A shape. It fails if two cells share a position. |
 | `moved(pose)` | The shape turned and shifted, with its labels and markings |
+| `turned_in_place(turn)`, `pose_in_place(turn)` | The shape turned where it stands, or the pose that takes it there |
 | `oriented(turn)` | The shape turned, with the low corner of its bounds at the origin |
 | `canonical(moves)`, `canonical_pose(moves)` | The one orientation that stands for the shape, or a pose that takes it there |
 | `orientations(moves)` | Each distinct orientation, as a `shape` and a `pose` |
@@ -59,6 +60,27 @@ Make a `Turn` with `Turn.identity()`, `Turn.about(axis, quarters)` or `Turn.mirr
 | `cubes`, `cubes_with_mirrors` | 24, 48 |
 | `squares`, `squares_with_mirrors` | 4, 8. Squares lie at z = 0, and meet only at their edges. |
 | `Moves.generated_by(grid, turns)` | Any other group. `Moves.generated_by(:cubes, [Turn.about(:z)])` keeps bricks upright. |
+
+## Turning in place
+`turned_in_place` takes any of the 48 turns, and keeps the shape's middle, the center of its bounds, where it was. To move other things along with the shape, use `pose_in_place`.
+
+```stet
+import blocks/orientations { Point, Shape, Turn }
+
+test "a bar turns about its middle, and takes a handle along" {
+  bar = Shape<(), ()>.filled([Point(10, 20), Point(11, 20), Point(12, 20)], ())
+  expect bar.turned_in_place(Turn.about(:z))
+    == Shape<(), ()>.filled([Point(11, 19), Point(11, 20), Point(11, 21)], ())
+
+  handle = Point(13, 20)
+  expect bar.pose_in_place(Turn.about(:z)).point(handle) == Point(11, 22)
+}
+```
+
+- If the cells would fall between grid positions along an axis, the middle moves half a cell along it. The way is chosen so that the middle still rounds down to the same position. So a domino at (0, 0) and (1, 0) covers (0, 0) however it's turned.
+- A shape never drifts. Four quarter turns about an axis, or a turn and its inverse, put it back where it began.
+- `turned_in_place` fails with `:out_of_range` if a cell would be out of range, even if half a cell the other way would have fit. `pose_in_place` never fails.
+- A shape with no cells stays empty, and its pose has no shift.
 
 ## Packing
 A container is any shape, whose cells are the room to fill. It may have holes or separate parts. This solves the Soma cube:
@@ -102,7 +124,7 @@ test "the Soma cube has 240 solutions" {
 ## Sizes
 A cell can be up to 10^18 from the origin and from its shape's other cells, along each axis. A call that would put one farther fails. Arithmetic on bare Points and Poses panics if it overflows, as an Int's does. So does a coordinate that's the lowest Int, which has no mirror image.
 
-No call searches empty space. `canonical` sorts the cells once for each turn, which took 2 s for a million cells.
+No call searches empty space. `canonical` sorts the cells once for each turn, which took 2 s for a million cells. `pose_in_place` makes one pass over the cells, and `turned_in_place` also sorts them once, which took 0.2 s for a million.
 
 `placements` looks at each pair of cells, and each pair of uncovered faces, in each orientation of the piece. So thin or scattered shapes take longer than solid ones. It holds all of those orientations at once, so make the smaller shape the piece. For one orientation at a time, it also holds each shift at which some contact passes `fits`, even if another contact rules it out. These were measured with 24 orientations:
 
@@ -132,6 +154,7 @@ With a limit of 5, filling a square tray took 3 ms or less for 50 dominoes, 0.6 
 - **Moves.** Every `Moves` is a group, with the identity first and no turn listed twice, and none stands squares on edge. `generated_by` gives the smallest group that has your turns. The four standard `Moves` have the right grid, and just their 24, 48, 4 or 8 turns.
 - **Building.** `new`, `filled` and `joined` keep every cell, with its label and markings. They fail just when two cells share a position or a limit is passed. If `new` or `joined` reports an overlap, it names such a position. `relabeled` replaces each label and marking in its place. `get` and `has` find a cell just where there is one, and `bounds` is the smallest box.
 - **Moving.** Moving a shape loses and adds no cell. Each label stays with its cell, and each marking with its face. It fails just when a cell would be out of range.
+- **Turning in place.** `pose_in_place` has your turn, and no shift for an empty shape. `turned_in_place` gives the shape moved by that pose, and fails just when a cell would be out of range. Its middle moves by at most half a cell along each axis, and not at all where the grid allows. It still rounds down to the same position. Two turns in a row that both succeed have the same pose and result as their composition, and a turn's inverse always puts the shape back.
 - **Canonical forms.** Two shapes share one exactly when an allowed turn and a shift make them identical, and `canonical_pose` leads to it. It's the least orientation in the order that NOTES.md gives, so saved forms stay valid.
 - **Symmetry.** `orientations` lists each orientation once, and `symmetries` each allowed pose that changes nothing. Both start with the identity, and their sizes multiply to the number of allowed turns. `poses_onto` lists each allowed pose that makes two shapes identical. For an empty shape, which any shift suits, those two list one pose for each turn.
 - **Contacts.** `contacts` lists each pair of faces that are pressed together once, and nothing else. `overlaps` is true just when two cells share a position.
