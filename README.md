@@ -150,29 +150,33 @@ No call searches empty space. `canonical` sorts the cells once for each turn, wh
 With a limit of 5, filling a square tray took 3 ms or less for 50 dominoes, 0.6 s for 5,000, and 70 s and 70 MB for 45,000.
 
 ## What's proved
-- **Turns.** Two turns in a row move every point and face as their composition does, and an inverse undoes its turn. The same holds of poses, and composing two can't overflow if some cell is in range before, between and after them. `about` turns counterclockwise, `mirror` reverses one axis, and `is_mirrored` says whether a turn changes hands.
-- **Moves.** Every `Moves` is a group, with the identity first and no turn listed twice, and none stands squares on edge. `generated_by` gives the smallest group that has your turns. The four standard `Moves` have the right grid, and just their 24, 48, 4 or 8 turns.
-- **Building.** `new`, `filled` and `joined` keep every cell, with its label and markings. They fail just when two cells share a position or a limit is passed. If `new` or `joined` reports an overlap, it names such a position. `relabeled` replaces each label and marking in its place. `get` and `has` find a cell just where there is one, and `bounds` is the smallest box.
+Placements and positions count as one here if they leave the piece identical, and packings do if they leave the same set of placed pieces.
+
+- **Turns.** Two turns in a row move every point and face as their composition does, and an inverse undoes its turn. The same holds of poses, and composing two can't overflow if some cell is in range before, between and after them. `about` turns counterclockwise, `mirror` reverses one axis, and `is_mirrored` says whether a turn makes a mirror image.
+- **Moves.** Every `Moves` is a group: combining or undoing its turns gives another of them. The identity is first, no turn is listed twice, and moves for squares never stand them on edge. `generated_by` gives the smallest group that has your turns. The four standard `Moves` have the right grid, and just their 24, 48, 4 or 8 turns.
+- **Building.** `new`, `filled` and `joined` keep every cell, with its label and markings. They fail just when two cells share a position, or a cell is too far from the origin or from another cell. If `new` or `joined` reports an overlap, it names such a position. `relabeled` replaces each label and marking in its place. `get` and `has` find a cell just where there is one, and `bounds` is the smallest box that holds them all.
 - **Moving.** Moving a shape loses and adds no cell. Each label stays with its cell, and each marking with its face. It fails just when a cell would be out of range.
-- **Turning in place.** `pose_in_place` has your turn, and no shift for an empty shape. `turned_in_place` gives the shape moved by that pose, and fails just when a cell would be out of range. Its middle moves by at most half a cell along each axis, and not at all where the grid allows. It still rounds down to the same position. Two turns in a row that both succeed have the same pose and result as their composition, and a turn's inverse always puts the shape back.
-- **Canonical forms.** Two shapes share one exactly when an allowed turn and a shift make them identical, and `canonical_pose` leads to it. It's the least orientation in the order that NOTES.md gives, so saved forms stay valid.
+- **Turning in place.** `pose_in_place` has your turn, and no shift for an empty shape. `turned_in_place` gives the shape moved by that pose, and fails just when a cell would be out of range. The shape's middle moves by at most half a cell along each axis, and not at all where the grid allows. Rounded down, the middle is the same before and after. Two turns in a row that both succeed have the same pose and result as their composition, and a turn's inverse always puts the shape back.
+- **Canonical forms.** Two shapes share one exactly when an allowed turn and a shift make them identical, and `canonical_pose` leads to it. It's the least orientation in the order that NOTES.md gives, so saved forms stay valid as long as your labels and markings keep their order.
 - **Symmetry.** `orientations` lists each orientation once, and `symmetries` each allowed pose that changes nothing. Both start with the identity, and their sizes multiply to the number of allowed turns. `poses_onto` lists each allowed pose that makes two shapes identical. For an empty shape, which any shift suits, those two list one pose for each turn.
 - **Contacts.** `contacts` lists each pair of faces that are pressed together once, and nothing else. `overlaps` is true just when two cells share a position.
 - **Placements.** Each pose that `placements` returns is allowed, touches, doesn't overlap, and passes your face test at all contacts. Every such placement is listed exactly once. It fails just when squares aren't at z = 0, or when such a placement is out of range.
 - **Positions.** Each pose that `positions` returns is allowed, and puts every cell of the piece on a cell of the container that passes your cell test. Every such position is listed exactly once.
-- **Packings.** Each packing in either list has an allowed pose for each piece, which puts it in one of its positions. No two pieces overlap, and each contact between two passes your face test both ways round. `packings` lists no set of placed pieces twice, and leaves none out unless it has reached the limit. Neither list is longer than its limit.
-- **Distinct packings.** No packing is alike to two that are listed. Each is alike to one, unless the list has reached the limit. The three calls on a container fail just when squares aren't at z = 0.
+- **Packings.** Each packing that `packings` or `distinct_packings` lists has an allowed pose for each piece, which puts it in one of its positions. No two pieces overlap, and each contact between two passes your face test both ways round. `packings` lists no set of placed pieces twice, and leaves none out unless it has reached the limit. Neither list is longer than its limit. Both lists, and `positions`, fail just when squares aren't at z = 0.
+- **Distinct packings.** `distinct_packings` never lists two packings from one family, and leaves no family out unless it has reached the limit.
 - **No panics.** The calls on shapes and containers in the tables above, and `generated_by`, always end and never panic, if the same is true of the functions that you pass them.
 
 Where the proofs stop:
 - The proofs about shapes are checked for Int labels and markings, with any face test, cell test or relabeling that has no effects, and for the calls in the demo and the scripts in test/. They aren't checked for every type. If a claim of yours relies on one, your `stet prove` checks it for your types. slow/importer.sh does that for `()`, Text and a variant, so run it after changing a proof.
-- They assume that memory and time don't run out, and take std's claims as given.
+- Nothing is proved about how much time or memory a call needs, and the proofs assume that neither runs out. Even with `limit: 1`, a small puzzle can take minutes or more with its pieces in one order, and milliseconds in another.
+- The proofs take the claims of Stet's standard library as given.
 - Other arithmetic on bare Points and Poses is checked for overflow at run time. What's proved of it covers the calls that return.
 
 These are only tested:
 - That `placements` needs little memory for thin or scattered shapes, if few contacts fit.
 - That a limit gives the start of the unlimited list of packings, and that a distinct packing is the first of its family.
 - That the search stops at its limit, and doesn't start if the pieces have too many cells.
+- What an argument means if you leave it out: that `Turn.about(axis)` is one quarter turn, `Point(x, y)` is at z = 0, and no `limit` gives the whole list.
 - That the range is 10^18. The proofs use whatever `max_distance` is.
 - Other types of label and marking, and the text of turns, points and failures.
 
