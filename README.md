@@ -180,4 +180,4 @@ These are only tested:
 - That the range is 10^18. The proofs use whatever `max_distance` is.
 - Other types of label and marking, and the text of turns, points and failures.
 
-The tests also compare the package with a slow model, with canonical forms that are written out, and with the published counts of polyominoes, polycubes and packings. test/large.stet checks the answers for a million cells, and for the placements of two blocks of 1,000. test/puzzles.stet checks that each list of the pentominoes' packings takes under a minute, and that 5 packings of 50 dominoes take under a second. No test checks the megabytes above, or the times more closely.
+The tests also compare the package with a slow model, with canonical forms that are written out, and with the published counts of polyominoes, polycubes and packings. test/large.stet checks the answers for a million cells, and for the placements of two blocks of 1,000. test/puzzles.stet counts the pentominoes' packings of 4 by 15, and checks that 5 packings of 50 dominoes take under a second. slow/pentominoes.sh checks that a built program makes each list for 6 by 10 in under a minute. `stet test` doesn't run that one, so run it after changing the search. No test checks the megabytes above, or the times more closely.

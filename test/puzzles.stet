@@ -44,8 +44,15 @@ fn distinct(container: Tile, pieces: [Tile], limit: Int? = none) -> List<List<Po
 fn dominoes(count: Size) -> List<Tile> { List.filled(count, tray(2, 1)) }
 
 fn main() {
-  check("the pentominoes", 9356, 1m, () => all(tray(6, 10), pentominoes()))
-  check("the distinct pentominoes", 2339, 1m, () => distinct(tray(10, 6), pentominoes()))
+  // slow/pentominoes.sh asks for these, which can take over a minute together.
+  if Env.args() is ["slow"] {
+    check("the pentominoes", 9356, 1m, () => all(tray(6, 10), pentominoes()))
+    check("the distinct pentominoes", 2339, 1m, () => distinct(tray(10, 6), pentominoes()))
+    return
+  }
+
+  check("a narrow tray", 1472, 1m, () => all(tray(4, 15), pentominoes()))
+  check("a distinct narrow tray", 368, 1m, () => distinct(tray(15, 4), pentominoes()))
 
   check("50 dominoes", 5, 1s, () => all(tray(10, 10), dominoes(50), limit: 5))
   check("50 distinct dominoes", 5, 1s, () => distinct(tray(10, 10), dominoes(50), limit: 5))
