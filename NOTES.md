@@ -1,7 +1,7 @@
 # Notes
 
 ## Open questions about the spec
-- When a shape that's turned in place has to move half a cell, which way does it go? The ticket doesn't say. For now its *middle cell* stays put. That's the position at its middle, rounded down along each axis. This keeps a shape from creeping as it's turned again and again (rule 12). It also holds at the edge of the range, so a turn can fail there although the other way would have fit.
+None.
 
 ## Rules that must always hold
 1. Turns are exact. Two turns in a row do what their composition does, and a turn's inverse undoes it.
