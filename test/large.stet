@@ -1,5 +1,5 @@
 // Runs the package at the sizes that README.md gives. The generated tests only reach a few cells.
-import orientations { Bounds, Cell, Marks, Point, Pose, Shape, Turn, cubes }
+import orientations { Bounds, Cell, Marks, Point, Pose, Shape, Turn, cubes, squares }
 
 type Block = Shape<Int, Int>
 data Wrong { what: Text }
@@ -47,7 +47,24 @@ fn check_placements() {
   check("the repeated placements", Set.of(poses).size == poses.size)
 }
 
+fn plate(width: Size, depth: Size) -> Block {
+  Block.filled(List.filled_by(width * depth, i => Point(i / depth, i % depth)), 0)
+}
+
+fn check_positions() {
+  piece = plate(1000, 1000)
+  for (width, depth, expected) in [(1000, 1000, 1), (1001, 1000, 2), (999, 1002, 0)] {
+    tray = plate(width, depth)
+    start = Clock.monotonic()
+    found = tray.positions(piece, squares, (_, _) => true)
+    took = Clock.monotonic() - start
+    check("{found.size} positions in {width} by {depth}", found.size == expected)
+    check("the positions in {width} by {depth} took {took}", took < 10s)
+  }
+}
+
 fn main() {
   check_a_million_cells()
   check_placements()
+  check_positions()
 }
