@@ -1,5 +1,6 @@
 // Runs the package at the sizes that README.md gives. The generated tests only reach a few cells.
 import orientations { Bounds, Cell, Marks, Point, Pose, Shape, Turn, cubes, squares }
+import random
 
 type Block = Shape<Int, Int>
 data Wrong { what: Text }
@@ -63,8 +64,36 @@ fn check_positions() {
   }
 }
 
+// Draws some squares of a grid of 4 by 4, and enlarges them. They may have holes or separate parts.
+fn large_tile(edit rng: random.Rng) -> Block {
+  is_filled = List.filled_by(16, i => i == 0 or rng.below(4) > 0)
+  (width, depth) = [(125, 125), (25, 625), (625, 25)][rng.below(3)]
+  Block.new(
+    plate(4 * width, 4 * depth).cells
+      .filter(cell => is_filled[cell.at.x / width * 4 + cell.at.y / depth])
+  )
+}
+
+// `orientations` only sorts the cells for each turn, so it shows how fast this machine is.
+fn check_positions_of_any_form() {
+  var rng = random.new(1)
+  for _ in 0..8 {
+    piece = large_tile(edit rng)
+    stray_cells = List.filled(rng.below(2), Point(-900, 9000))
+    tray = piece.joined(Block.filled(stray_cells, 0))
+    start = Clock.monotonic()
+    _ = piece.orientations(squares)
+    sorting = Clock.monotonic() - start
+    found = tray.positions(piece, squares, (_, _) => true)
+    took = Clock.monotonic() - start - sorting
+    check("{found.size} positions in its own outline", found.size == 1)
+    check("the positions took {took}, and the orientations {sorting}", took < 20 * sorting)
+  }
+}
+
 fn main() {
   check_a_million_cells()
   check_placements()
   check_positions()
+  check_positions_of_any_form()
 }
