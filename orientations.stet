@@ -3,6 +3,8 @@
 
 pub module
 
+import random
+
 part src/grid, src/turns, src/moves, src/cells, src/shapes, src/poses, src/symmetry
 part src/in_place, src/canonical, src/contacts, src/surfaces, src/placements, src/laws
 part src/positions, src/puzzles, src/search, src/families, src/packings, src/packing_rules

@@ -77,16 +77,19 @@ fn Shape.inner_corners(
   }
 
   first = piece.cells[0].at
+  sample = piece.sample()
   var corners = List<Point>()
   for done, ours in @cells {
     invariant every shift: Point {
       corners.has(shift)
-        == (@holds_after(piece, shift, suits)
+        == (@holds_after(piece.cells, shift, suits)
           and any i in 0..done { is_sum(@cells[i].at, first, shift) })
     }
 
     corner = ours.at.minus(first)
-    if @accepts(piece, corner, suits) { corners.push(corner) }
+    if @accepts(sample, corner, suits) and @accepts(piece.cells, corner, suits) {
+      corners.push(corner)
+    }
   }
 
   prove every placed: Shape<Label, Mark> {
@@ -101,17 +104,27 @@ fn Shape.inner_corners(
   corners
 }
 
+// Returns a few cells from all over the shape. Neighbors tend to pass or fail together, so if a
+// large piece sticks out, these show it much sooner than its cells do in order.
+fn Shape.sample(self) -> List<Cell<Label, Mark>> {
+  claim every cell in result { @cells.has(cell) }
+
+  var rng = random.new(0)
+  List.filled_by(@cells.size / 32, _ => @cells[rng.below(@cells.size)])
+}
+
 fn Shape.accepts(
   self,
-  piece: Shape<Label, Mark>,
+  cells: [Cell<Label, Mark>],
   shift: Point,
   suits: pure fn(Cell<Label, Mark>, Cell<Label, Mark>) -> Bool,
 ) -> Bool {
   proved require shift.is_within(2 * max_distance)
-  claim result == @holds_after(piece, shift, suits)
+  proved require every cell in cells { is_near(cell.at, origin) }
+  claim result == @holds_after(cells, shift, suits)
   claim never panics
 
-  for cell in piece.cells {
+  for cell in cells {
     ours = @get(cell.at.plus(shift)) else return false
     if not suits(ours, Cell { ..cell, at: ours.at }) { return false }
   }
@@ -130,14 +143,14 @@ pub spec fn Shape.holds(
   }
 }
 
-// This is `holds` for a piece that's still to be shifted.
+// This is `holds` for cells that are still to be shifted.
 spec fn Shape.holds_after(
   self,
-  piece: Shape<Label, Mark>,
+  cells: [Cell<Label, Mark>],
   shift: Point,
   suits: pure fn(Cell<Label, Mark>, Cell<Label, Mark>) -> Bool,
 ) -> Bool {
-  every cell in piece.cells {
+  every cell in cells {
     any ours in @cells {
       is_sum(ours.at, cell.at, shift) and suits(ours, Cell { ..cell, at: ours.at })
     }
