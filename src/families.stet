@@ -15,12 +15,13 @@ fn Puzzle.solutions(
   claim if limit is some(most) and most >= 0 { result.size <= most }
 
   var search = Search.new(@positions.size), families = Families<Label, Mark> {}
+  if not symmetries.is_empty() { families.images.forms = Forms.new(self) }
   var found = List<List<Size>>()
   proof @search_can_start(search, fits)
   while limit != found.size {
     decreases steps_left(search.open_counts)
     invariant @is_searched_by(search, fits) and @has_listed(found, search, symmetries, fits)
-    invariant families.images.is_for(self) and (symmetries.is_empty() or families.remembers(found))
+    invariant symmetries.is_empty() or (families.images.is_for(self) and families.remembers(found))
     invariant if limit is some(most) and most >= 0 { found.size <= most }
 
     next = @next_solution(edit search, fits) else break
@@ -95,10 +96,11 @@ fn Families.add(
   true
 }
 
-// An id for each shape that a symmetry has made of a position. Many packings share a position, so
-// its cells are moved only once for each symmetry.
+// An id for each shape that a symmetry has made of a position. Such a shape is told by its form and
+// its low corner, so its cells aren't held.
 type Images<Label: Key + Copy + Owned, Mark: Key + Copy + Owned> {
-  by_shape: Map<Shape<Label, Mark>, Size> = Map(),
+  forms: Forms<Label, Mark> = Forms {},
+  by_place: Map<(Form, Point), Size> = Map(),
   by_position: Map<(Size, Pose), Size> = Map(),
 }
 
@@ -136,11 +138,71 @@ fn Images.id(edit self, puzzle: Puzzle<Label, Mark>, number: Size, symmetry: Pos
 
   if @by_position.get((number, symmetry)) is some(known) { return known }
 
-  placed = puzzle.placed(number)
-  prove placed == puzzle.shape_at(number)
-  image = placed.moved_in_range(symmetry)
-  prove image == placed.after(symmetry)
-  id: Size = @by_shape.get_or_insert(image, @by_shape.size)
+  position = puzzle.positions[number]
+  proof puzzle.image_has_form(number, symmetry)
+  pose = position.pose.then(symmetry)
+  (form, to_origin) = @forms.get(puzzle.kinds, position.kind, pose.turn)
+  corner = pose.shift.minus(to_origin)
+  spec image = puzzle.shape_at(number).after(symmetry)
+  prove corner == image.corner()
+    and @forms.names(form, image.oriented(Turn.identity()), puzzle.kinds)
+  id: Size = @by_place.get_or_insert((form, corner), @by_place.size)
+  prove @has_id(image, id, puzzle.kinds)
+  prove every shape: Shape<Label, Mark> {
+    every known: Size {
+      if (old self).has_id(shape, known, puzzle.kinds) { @has_id(shape, known, puzzle.kinds) }
+    }
+  }
+
   @by_position[(number, symmetry)] = id
   id
+}
+
+// The shape that `oriented` makes of a kind.
+type Form { kind: Size, turn: Turn }
+
+// Only the shapes of the positions' own forms are held. An image with any other is in no packing,
+// so it doesn't matter which Form stands for it.
+type Forms<Label: Key + Copy + Owned, Mark: Key + Copy + Owned> {
+  by_shape: Map<Shape<Label, Mark>, Form> = Map(),
+  by_turn: Map<Form, (Form, Point)> = Map(),
+}
+
+fn Forms.new(puzzle: Puzzle<Label, Mark>) -> Forms<Label, Mark> {
+  claim result.are_for(puzzle.kinds) and result.has_positions_of(puzzle)
+
+  var by_shape = Map<Shape<Label, Mark>, Form>(), seen = Set<Form>()
+  for done, position in puzzle.positions {
+    invariant every shape, form in by_shape { form.has_shape(shape, puzzle.kinds) }
+    invariant every form in seen {
+      form.kind < puzzle.kinds.size and by_shape.has(puzzle.kinds[form.kind].oriented(form.turn))
+    }
+
+    invariant every each in puzzle.positions[..done] {
+      seen.has(Form { kind: each.kind, turn: each.pose.turn })
+    }
+
+    form = Form { kind: position.kind, turn: position.pose.turn }
+    if seen.has(form) { continue }
+    seen.add(form)
+    by_shape[puzzle.kinds[form.kind].oriented(form.turn)] = form
+  }
+
+  Forms { by_shape }
+}
+
+// Returns the Form that stands for a turned kind, and the shift that takes that to the origin.
+fn Forms.get(edit self, kinds: [Shape<Label, Mark>], kind: Size, turn: Turn) -> (Form, Point) {
+  proved require @are_for(kinds) and kind < kinds.size
+  claim @are_for(kinds) and identical(@by_shape, old @by_shape)
+  claim @names(result.0, kinds[kind].oriented(turn), kinds)
+    and result.1 == kinds[kind].pose_at_origin(turn).shift
+
+  own = Form { kind, turn }
+  if @by_turn.get(own) is some(known) { return known }
+
+  form = @by_shape.get(kinds[kind].oriented(turn)) else own
+  found = (form, kinds[kind].pose_at_origin(turn).shift)
+  @by_turn[own] = found
+  found
 }
