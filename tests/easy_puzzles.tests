@@ -1,0 +1,56 @@
+// Puzzles that are solved at a glance get their answer at once, however they're given.
+import orientations { Point, Pose, squares, squares_with_mirrors }
+import random
+import tasks
+import ./puzzles { any_cell, any_face, box, labeled }
+import ./samples { Sample }
+
+// Expects the first packing and the first distinct one, or that there are none, within two seconds
+// each. A test measures that time in steps, so it's the same on every machine.
+fn expect_answer(tray: Sample, pieces: [Sample], has_packing: Bool) {
+  limits = tasks.Limits { cpu: :total(2s) }
+  found = tasks.isolated(limits, () => tray.packings(pieces, squares, any_cell, any_face, limit: 1))
+  expect found.size == Int(has_packing)
+  expect found == tasks.isolated(
+    limits,
+    () => tray.distinct_packings(pieces, squares, squares, any_cell, any_face, limit: 1),
+  )
+
+  for poses in found {
+    var built = box(0, 0)
+    for i, piece in pieces { built = built.joined(piece.moved(poses[i])) }
+    expect built.cells.all(cell => tray.has(cell.at))
+  }
+}
+
+fn each_labeled(pieces: [Sample]) -> List<Sample> {
+  List.filled_by(pieces.size, i => labeled(pieces[i], _ => i))
+}
+
+fn any_way_round(tray: Sample) -> Sample {
+  tray.moved(Pose { turn: each(squares_with_mirrors.turns) })
+}
+
+// As listed, reversed, or shuffled in one of two ways.
+fn in_any_order(take pieces: List<Sample>) -> List<Sample> {
+  match each(0..4) {
+    0 => {}
+    1 => pieces.reverse()
+    seed => {
+      var rng = random.new(seed)
+      rng.shuffle(edit pieces)
+    }
+  }
+
+  pieces
+}
+
+test "15 dominoes and two large squares, in any order" {
+  pieces = each_labeled(List.filled(15, box(1, 2)) + List.filled(2, box(3, 3)))
+  expect_answer(any_way_round(box(6, 8)), in_any_order(pieces), has_packing: true)
+}
+
+test "a kit of three sizes, in any order" {
+  pieces = List.filled(21, box(1, 1)) + List.filled(14, box(2, 2)) + List.filled(5, box(2, 4))
+  expect_answer(any_way_round(box(13, 9)), in_any_order(pieces), has_packing: true)
+}
