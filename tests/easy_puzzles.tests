@@ -54,3 +54,31 @@ test "a kit of three sizes, in any order" {
   pieces = List.filled(21, box(1, 1)) + List.filled(14, box(2, 2)) + List.filled(5, box(2, 4))
   expect_answer(any_way_round(box(13, 9)), in_any_order(pieces), has_packing: true)
 }
+
+// Fills a tray with bricks of a few sizes, and single squares where none of those fits.
+fn bricks_cut_from(tray: Sample, edit rng: random.Rng) -> List<Sample> {
+  sizes = List.filled_by(2 + rng.below(4), _ => (1 + rng.below(4), 2 + rng.below(3)))
+  bricks = sizes.flat_map(((a, b)) => [box(a, b), box(b, a)])
+  var free = Set.of(tray.cells.map(cell => cell.at)), pieces = List<Sample>()
+  for corner in tray.cells {
+    if not free.has(corner.at) { continue }
+    fitting = bricks.filter(brick => brick.cells.all(cell => free.has(cell.at.plus(corner.at))))
+    brick = rng.choice(fitting) else box(1, 1)
+    for cell in brick.cells { free.swap_remove(cell.at.plus(corner.at)) }
+    pieces.push(brick)
+  }
+
+  pieces
+}
+
+test "any bricks that were cut from a tray go back in" {
+  var rng = random.new(each(0..100))
+  tray = box(8 + rng.below(6), 8 + rng.below(6))
+  var pieces = bricks_cut_from(tray, edit rng)
+  rng.shuffle(edit pieces)
+
+  // Some kits leave cells empty, and in some each piece has its own label.
+  if rng.below(4) == 0 { pieces.retain(piece => piece.cells.size > 1) }
+  if rng.below(4) == 0 { pieces = each_labeled(pieces) }
+  expect_answer(tray, pieces, has_packing: true)
+}
