@@ -2,7 +2,7 @@
 import orientations { Point, Pose, squares, squares_with_mirrors }
 import random
 import tasks
-import ./puzzles { any_cell, any_face, box, labeled }
+import ./puzzles { any_cell, any_face, box, labeled, two_rooms }
 import ./samples { Sample }
 
 // Expects the first packing and the first distinct one, or that there are none, within two seconds
@@ -81,4 +81,11 @@ test "any bricks that were cut from a tray go back in" {
   if rng.below(4) == 0 { pieces.retain(piece => piece.cells.size > 1) }
   if rng.below(4) == 0 { pieces = each_labeled(pieces) }
   expect_answer(tray, pieces, has_packing: true)
+}
+
+test "two rooms are filled with dominoes, however the tray lies" {
+  side = each(7, 9)
+  tray = two_rooms(side)
+  expect tray.cells.size == if side == 7 { 2 * 51 } else { 2 * 83 }
+  expect_answer(any_way_round(tray), List.filled(tray.cells.size / 2, box(2, 1)), has_packing: true)
 }

@@ -1,7 +1,7 @@
 import orientations { Point, cubes, max_distance, origin, squares, squares_with_mirrors }
 import ./puzzles {
   any_cell, any_face, box, checkered, drawn, labeled, pentominoes, plain, plugs_meet, soma_pieces,
-  stud, stud_and_socket, stud_then_socket, three_dominoes,
+  stud, stud_and_socket, stud_then_socket, three_dominoes, two_rooms,
 }
 import ./samples { Sample }
 
@@ -26,6 +26,11 @@ test "each pose is for its own piece, as it was given" {
 test "cells may stay empty" {
   expect count(box(3, 3), [box(2, 1)]) == 12
   expect count(box(5, 5), List.filled(23, box(1, 1))) == 25 * 24 / 2
+}
+
+test "dominoes can reach from one room into the passage to another" {
+  expect count(two_rooms(3), List.filled(11, box(2, 1))) == 16
+  expect count(two_rooms(3), List.filled(10, box(2, 1))) == 1501
 }
 
 test "black and white dominoes can be made to match the tray" {

@@ -13,6 +13,13 @@ pub fn box(width: Size, depth: Size, height: Size = 1) -> Sample {
   )
 }
 
+// Two squares, joined at one side by a passage of 2 by 2.
+pub fn two_rooms(side: Size) -> Sample {
+  Sample.new(
+    box(side, 2 * side + 2).cells.filter(cell => cell.at.x < 2 or not (side <= cell.at.y < side + 2))
+  )
+}
+
 pub fn labeled(shape: Sample, label_at: fn(Point) -> Int) -> Sample {
   Sample.new(shape.cells.map(cell => Cell { ..cell, label: label_at(cell.at) }))
 }
