@@ -1,8 +1,9 @@
 // Puzzles that are solved at a glance get their answer at once, however they're given.
+import graph
 import orientations { Point, Pose, squares, squares_with_mirrors }
 import random
 import tasks
-import ./puzzles { any_cell, any_face, box, labeled, two_rooms }
+import ./puzzles { any_cell, any_face, box, labeled, shifted, two_rooms }
 import ./samples { Sample }
 
 // Expects the first packing and the first distinct one, or that there are none, within two seconds
@@ -88,4 +89,42 @@ test "two rooms are filled with dominoes, however the tray lies" {
   tray = two_rooms(side)
   expect tray.cells.size == if side == 7 { 2 * 51 } else { 2 * 83 }
   expect_answer(any_way_round(tray), List.filled(tray.cells.size / 2, box(2, 1)), has_packing: true)
+}
+
+// Two to four square rooms in a row, with a passage somewhere between each and the next.
+fn rooms_in_a_row(edit rng: random.Rng) -> Sample {
+  var tray = box(0, 0), y = 0
+  for room in 0..2 + rng.below(3) {
+    if room > 0 {
+      (width, length) = (1 + rng.below(3), 1 + rng.below(3))
+      tray = tray.joined(shifted(box(width, length), rng.below(6 - width), y))
+      y += length
+    }
+
+    side = 5 + rng.below(5)
+    tray = tray.joined(shifted(box(side, side), 0, y))
+    y += side
+  }
+
+  tray
+}
+
+// A matching pairs up as many neighbors as can be, with no search.
+fn most_dominoes(tray: Sample) -> Size {
+  points = tray.cells.map(cell => cell.at)
+  var neighbors = List<(Int, Int)>()
+  for i, at in points {
+    for step in [Point(1, 0), Point(0, 1)] {
+      if points.find(at.plus(step)) is some(j) { neighbors.push((i, j)) }
+    }
+  }
+
+  network = graph.Network.undirected(points.size, neighbors) else panic("each end is a cell")
+  network.maximum_matching().count(partner => partner is not none) / 2
+}
+
+test "any row of rooms takes as many dominoes as it has room for" {
+  var rng = random.new(each(0..60))
+  tray = rooms_in_a_row(edit rng).oriented(squares_with_mirrors.turns[rng.below(8)])
+  expect_answer(tray, List.filled(most_dominoes(tray), box(2, 1)), has_packing: true)
 }

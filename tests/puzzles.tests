@@ -1,5 +1,5 @@
 // Containers, pieces, cell tests and face tests, for trying positions and packings.
-import orientations { Cell, Marks, Point, Side, origin }
+import orientations { Cell, Marks, Point, Pose, Side, origin }
 import ./samples { Sample }
 
 pub fn plain(points: [Point]) -> Sample { Sample.filled(points, 0) }
@@ -12,6 +12,8 @@ pub fn box(width: Size, depth: Size, height: Size = 1) -> Sample {
     )
   )
 }
+
+pub fn shifted(shape: Sample, x: Int, y: Int) -> Sample { shape.moved(Pose { shift: Point(x, y) }) }
 
 // Two squares, joined at one side by a passage of 2 by 2.
 pub fn two_rooms(side: Size) -> Sample {
