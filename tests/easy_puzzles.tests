@@ -3,7 +3,7 @@ import graph
 import orientations { Point, Pose, squares, squares_with_mirrors }
 import random
 import tasks
-import ./puzzles { any_cell, any_face, box, labeled, shifted, two_rooms }
+import ./puzzles { any_cell, any_face, box, drawn, labeled, shifted, two_rooms }
 import ./samples { Sample }
 
 // Expects the first packing and the first distinct one, or that there are none, within two seconds
@@ -127,4 +127,11 @@ test "any row of rooms takes as many dominoes as it has room for" {
   var rng = random.new(each(0..60))
   tray = rooms_in_a_row(edit rng).oriented(squares_with_mirrors.turns[rng.below(8)])
   expect_answer(tray, List.filled(most_dominoes(tray), box(2, 1)), has_packing: true)
+}
+
+test "bent pieces can fill a separate 2 by 3, but not 3 by 3, whichever side it's on" {
+  width = each(2, 3)
+  tray = box(9, 12).joined(shifted(box(width, 3), 20, 0))
+  pieces = List.filled(36 + width, drawn("##/#."))
+  expect_answer(any_way_round(tray), pieces, has_packing: width == 2)
 }

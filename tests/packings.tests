@@ -1,7 +1,7 @@
 import orientations { Point, cubes, max_distance, origin, squares, squares_with_mirrors }
 import ./puzzles {
-  any_cell, any_face, box, checkered, drawn, labeled, pentominoes, plain, plugs_meet, soma_pieces,
-  stud, stud_and_socket, stud_then_socket, three_dominoes, two_rooms,
+  any_cell, any_face, box, checkered, drawn, labeled, pentominoes, plain, plugs_meet, shifted,
+  soma_pieces, stud, stud_and_socket, stud_then_socket, three_dominoes, two_rooms,
 }
 import ./samples { Sample }
 
@@ -31,6 +31,14 @@ test "cells may stay empty" {
 test "dominoes can reach from one room into the passage to another" {
   expect count(two_rooms(3), List.filled(11, box(2, 1))) == 16
   expect count(two_rooms(3), List.filled(10, box(2, 1))) == 1501
+}
+
+test "pieces are shared out among a tray's separate parts" {
+  (tray, bent) = (box(3, 3).joined(shifted(box(2, 3), 20, 0)), drawn("##/#."))
+  expect count(tray, List.filled(4, bent)) == 44
+  expect count(tray, List.filled(5, bent)) == 0
+  expect count(tray, List.filled(4, bent) + [box(1, 3)]) == 16
+  expect count(tray, List.filled(3, bent) + List.filled(3, box(2, 1))) == 16
 }
 
 test "black and white dominoes can be made to match the tray" {
