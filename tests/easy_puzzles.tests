@@ -135,3 +135,29 @@ test "bent pieces can fill a separate 2 by 3, but not 3 by 3, whichever side it'
   pieces = List.filled(36 + width, drawn("##/#."))
   expect_answer(any_way_round(tray), pieces, has_packing: width == 2)
 }
+
+// Any of these pieces can fill the large part, so the small one decides how many fit.
+test "any small part takes as many pieces beside a large one as it does alone" {
+  var rng = random.new(each(0..100))
+  piece = drawn(["##", "###", "##/#.", "##/##", "###/#..", "###/.#."][rng.below(6)])
+
+  // Its size alone doesn't show whether it can be filled.
+  cells = box(2 + rng.below(4), 3 + rng.below(3)).cells
+  small = Sample.new(cells[cells.size % piece.cells.size..])
+  var most = 0
+  while small.packings(List.filled(most + 1, piece), squares, any_cell, any_face, limit: 1).size
+      > 0 {
+    most += 1
+  }
+
+  tray = box(8, 12).joined(shifted(small, 20, 0)).oriented(squares.turns[rng.below(4)])
+  count = 8 * 12 / piece.cells.size + most
+  expect_answer(tray, List.filled(count, piece), has_packing: true)
+  expect_answer(tray, List.filled(count + 1, piece), has_packing: false)
+}
+
+test "separate rooms of odd sizes can't be filled with dominoes" {
+  (first, second) = (box(9, 9), box(each(3, 7, 11), 5))
+  pieces = List.filled((first.cells.size + second.cells.size) / 2, box(2, 1))
+  expect_answer(any_way_round(first.joined(shifted(second, 20, 0))), pieces, has_packing: false)
+}
