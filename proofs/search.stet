@@ -36,6 +36,12 @@ spec fn Puzzle.is_searched_by(
   }
 }
 
+spec fn Puzzle.can_steer(self, scout: Scout?) -> Bool {
+  if scout is some(guide) {
+    guide.priorities.size == @positions.size and guide.trouble.size == @slots.size
+  }
+}
+
 spec fn Search.closes_to(self, later: Search, closed: Size) -> Bool {
   later.chosen == @chosen
     and @is_open(@chosen.size, closed)

@@ -14,10 +14,10 @@ fn Puzzle.solutions(
   claim @lists_families(result, symmetries, limit != result.size, fits)
   claim if limit is some(most) and most >= 0 { result.size <= most }
 
-  var search = Search.new(@positions.size), families = Families<Label, Mark> {}
+  var search = @start_search(fits) else return []
+  var families = Families<Label, Mark> {}
   if not symmetries.is_empty() { families.images.forms = Forms.new(self) }
   var found = List<List<Size>>()
-  proof @search_can_start(search, fits)
   while limit != found.size {
     decreases steps_left(search.open_counts)
     invariant @is_searched_by(search, fits) and @has_listed(found, search, symmetries, fits)

@@ -52,8 +52,7 @@ fn Puzzle.next_solution(
     }
   }
 
-  // Any open position will do for the last piece.
-  while search.chosen.size + 1 < @pieces.size or search.open().is_empty() {
+  while not @is_at_solution(search) {
     decreases steps_left(search.open_counts)
     invariant steps_left(search.open_counts) <= steps_left(old search.open_counts)
     invariant every solution: List<Size> {
@@ -62,7 +61,7 @@ fn Puzzle.next_solution(
       }
     }
 
-    if not @advance(edit search, fits) { return none }
+    if not @advance(edit search, none, fits) { return none }
   }
 
   spec start = search
@@ -79,14 +78,20 @@ fn Puzzle.next_solution(
   search.chosen + [last]
 }
 
+// Any open position will do for the last piece.
+fn Puzzle.is_at_solution(self, search: Search) -> Bool {
+  search.chosen.size + 1 >= @pieces.size and not search.open().is_empty()
+}
+
 // Chooses a position, or goes back from a dead end. Returns false if the search is over.
 fn Puzzle.advance(
   self,
   edit search: Search,
+  scout: Scout?,
   fits: pure fn(Side<Label, Mark>, Side<Label, Mark>) -> Bool,
 ) -> Bool {
   proved require @is_searched_by(search, fits)
-  proved require search.chosen.size + 1 < @pieces.size or search.open().is_empty()
+  proved require not @is_at_solution(search) and @can_steer(scout)
   claim if result {
     steps_left(search.open_counts) < steps_left(old search.open_counts)
   }
@@ -104,7 +109,7 @@ fn Puzzle.advance(
     @open_is_new(search, number, fits)
   }
 
-  if @pick(search.open(), needed) is some(at) {
+  if @pick(search.open(), needed, scout) is some(at) {
     @choose(edit search, at, needed, fits)
     return true
   }
@@ -273,7 +278,8 @@ fn Puzzle.still_needed(self, chosen: [Size]) -> List<Int> {
 
 // Says which of the open positions to try next, or returns none if they have too little room for
 // the pieces that are needed.
-fn Puzzle.pick(self, open: [Size], needed: [Int]) -> Size? {
+fn Puzzle.pick(self, open: [Size], needed: [Int], scout: Scout?) -> Size? {
+  proved require @can_steer(scout)
   proved require needed.size == @kinds.size and every number in open { number < @positions.size }
   proved require (every count in needed { count >= 0 }) and any count in needed { count > 0 }
   claim if result is some(at) { at < open.size } else { not @has_room(open, needed) }
@@ -291,21 +297,32 @@ fn Puzzle.pick(self, open: [Size], needed: [Int]) -> Size? {
     spare_slots -= Int(area)
   }
 
-  // Dead ends show soonest at the kind or the slot that has the fewest choices, and that doesn't
-  // depend on how the container lies. A slot settles less, the more of them may stay empty.
+  // Dead ends show soonest at the kind or the slot that has the fewest choices. A slot settles
+  // less, the more of them may stay empty.
   kind = scarcest_kind(of_kind, needed)
-  slot = fewest(in_slot)
   proof @supply_covers_a_slot(open, kind)
-  prove @supply(open, kind) > 0 and @times_covered(open, slot) > 0
-  at = if (of_kind[kind] - needed[kind]) / (spare_slots + 1) < in_slot[slot] {
-    open.find_where(number => @positions[number].kind == kind)
-  } else {
-    open.find_where(number => @positions[number].slots.has(slot))
+  slot = if scout is some(guide) { guide.hardest_slot(in_slot) } else { fewest(in_slot) }
+  is_by_kind = (of_kind[kind] - needed[kind]) / (spare_slots + 1) < in_slot[slot]
+  goal: Goal = if is_by_kind { :place(kind) } else { :fill(slot) }
+  if scout is some(guide) {
+    return open.find_max_by(number => (@positions[number].meets(goal), guide.priorities[number]))
   }
 
+  prove @supply(open, kind) > 0 and @times_covered(open, slot) > 0
   prove any number in open { @covers(number, slot) }
+  at = open.find_where(number => @positions[number].meets(goal))
   prove at is not none
   at
+}
+
+// The next position is to place a piece of some kind, or to fill some slot.
+type Goal = place(Size) | fill(Size)
+
+fn Position.meets(self, goal: Goal) -> Bool {
+  match goal {
+    :place(kind) => @kind == kind
+    :fill(slot) => @slots.has(slot)
+  }
 }
 
 // Of the kinds that are needed, returns the one with the fewest positions to spare.

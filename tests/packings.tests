@@ -89,6 +89,10 @@ test "a piece with no position, or a cell that can't be filled, ends the search 
   expect count(box(9, 9).joined(plain([Point(20, 20)])), dominoes + [box(2, 1)]) == 0
 }
 
+test "there's no packing if no piece has a position" {
+  expect count(box(2, 2), List.filled(each(1, 2), drawn("#..#"))) == 0
+}
+
 test "no pieces make one empty packing, unless the limit is zero" {
   container = box(each(0, 2), 2)
   expect container.packings([], squares, any_cell, any_face) == [[]]

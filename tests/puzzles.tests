@@ -18,7 +18,8 @@ pub fn shifted(shape: Sample, x: Int, y: Int) -> Sample { shape.moved(Pose { shi
 // Two squares, joined at one side by a passage of 2 by 2.
 pub fn two_rooms(side: Size) -> Sample {
   Sample.new(
-    box(side, 2 * side + 2).cells.filter(cell => cell.at.x < 2 or not (side <= cell.at.y < side + 2))
+    box(side, 2 * side + 2).cells
+      .filter(cell => cell.at.x < 2 or not (side <= cell.at.y < side + 2))
   )
 }
 

@@ -1,0 +1,137 @@
+// Getting the search to its first packing.
+//
+// One bad choice near the start can keep a search busy for years, although a packing is easy to
+// find, or to rule out, from another start. So until there's an answer, the search takes turns with
+// scouts: short searches that start afresh and choose differently. Each is a complete search, so
+// the first one to reach a packing carries on to list them all, and one that runs out shows that
+// there are none. Turns are measured in work and not time, so every run takes the same course.
+
+part of orientations
+
+// What steers a scout. It only affects how soon there's an answer, and the order of the packings.
+type Scout {
+  // Of the positions that could be tried next, the one with the highest priority is.
+  priorities: List<Int>,
+  // How often this scout and earlier ones have had to take a piece back out of each slot.
+  trouble: List<u32>,
+}
+
+type Progress = at_solution | exhausted | unfinished
+
+// Returns a search that has every solution ahead, or none if there's no solution.
+fn Puzzle.start_search(
+  self,
+  fits: pure fn(Side<Label, Mark>, Side<Label, Mark>) -> Bool,
+) -> Search? {
+  proved require not @pieces.is_empty()
+  claim if result is some(search) { @is_searched_by(search, fits) }
+  claim every solution: List<Size> {
+    if @is_solution(solution, fits) { result is some(search) and search.has_ahead(solution) }
+  }
+
+  // This is enough to place every piece, if none is taken back.
+  one_try = @pieces.size.saturating_mul(@positions.size + @slots.size)
+  var search = Search.new(@positions.size), no_scout: Scout? = none, scout: Scout? = none
+  proof @search_can_start(search, fits)
+  for round in 1..Int.max_value() {
+    invariant @is_searched_by(search, fits) and no_scout is none and @can_steer(scout)
+    invariant every solution: List<Size> {
+      if @is_solution(solution, fits) { search.has_ahead(solution) }
+    }
+
+    // Scouts get 1, 2, 1, 4, 1, 2, 1, 8… tries, since some answers take many starts and some take a
+    // long one. Their share shrinks, so that they add little to a search that has to be long.
+    work = one_try.saturating_mul(round & -round)
+    match @work_on(edit search, edit no_scout, work.saturating_mul(3 + round.bit_width()), fits) {
+      :at_solution => break
+      :exhausted => return none
+      :unfinished => {}
+    }
+
+    scout = @next_scout(scout, round)
+    var fresh = Search.new(@positions.size)
+    proof @search_can_start(fresh, fits)
+    match @work_on(edit fresh, edit scout, work, fits) {
+      :at_solution => return fresh
+      :exhausted => return none
+      :unfinished => {}
+    }
+  }
+
+  search
+}
+
+// Advances a search until it's one step from a solution, or has done about this much work.
+fn Puzzle.work_on(
+  self,
+  edit search: Search,
+  edit scout: Scout?,
+  work: Int,
+  fits: pure fn(Side<Label, Mark>, Side<Label, Mark>) -> Bool,
+) -> Progress {
+  proved require @is_searched_by(search, fits) and @can_steer(scout)
+  claim @is_searched_by(search, fits)
+    and @can_steer(scout)
+    and (scout is none) == (old scout is none)
+  claim every solution: List<Size> {
+    if @is_solution(solution, fits) {
+      (old search).has_ahead(solution) == (result != :exhausted and search.has_ahead(solution))
+    }
+  }
+
+  var work_left = work
+  while not @is_at_solution(search) {
+    decreases steps_left(search.open_counts)
+    invariant @is_searched_by(search, fits)
+      and @can_steer(scout)
+      and (scout is none) == (old scout is none)
+    invariant every solution: List<Size> {
+      if @is_solution(solution, fits) {
+        search.has_ahead(solution) == (old search).has_ahead(solution)
+      }
+    }
+
+    if work_left < 0 { return :unfinished }
+    work_left -= search.open().size + @slots.size
+
+    (depth, last) = (search.chosen.size, search.chosen.last())
+    if not @advance(edit search, scout, fits) { return :exhausted }
+    if search.chosen.size < depth and last is some(taken_back) and edit scout is some(learner) {
+      learner.blame(@positions[taken_back].slots)
+    }
+  }
+
+  :at_solution
+}
+
+// A scout tends to try large pieces first, since small ones fit in what those leave.
+fn Puzzle.next_scout(self, take previous: Scout?, seed: Int) -> Scout {
+  proved require @can_steer(previous)
+  claim @can_steer(result)
+
+  var rng = random.new(seed)
+  Scout {
+    priorities: @positions.map(position => rng.below(64 * position.slots.size)),
+    trouble: previous?.trouble else List.filled(@slots.size, u32(0)),
+  }
+}
+
+fn Scout.blame(edit self, slots: [Size]) {
+  proved require every slot in slots { slot < @trouble.size }
+  claim @trouble.size == old @trouble.size and @priorities == old @priorities
+
+  for slot in slots { @trouble[slot] = @trouble[slot].saturating_add(1) }
+}
+
+// Returns the slot with the fewest choices for the trouble that it has given. So a scout starts
+// where the earlier ones got stuck, and not with the easy part that they filled first.
+fn Scout.hardest_slot(self, in_slot: [Int]) -> Size {
+  proved require in_slot.size == @trouble.size and not in_slot.is_empty()
+  claim result < in_slot.size
+
+  ease = List.filled_by(
+    in_slot.size,
+    slot => (in_slot[slot] == 0, (i128(in_slot[slot]) << 32) / (Int(@trouble[slot]) + 1)),
+  )
+  ease.find_min_by(key => key) else panic("there's a slot")
+}
