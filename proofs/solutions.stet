@@ -142,6 +142,7 @@ proof fn parts_fit<T: Exact>(parts: [[T]], whole: [T]) {
 spec fn Puzzle.has_room(self, open: [Size], needed: [Int]) -> Bool {
   (every kind, count in needed { count <= @supply(open, kind) })
     and @area(needed, needed.size) <= @covered(open).size
+    and @rooms_can_take(open, @area(needed, needed.size))
 }
 
 // How many cells the needed pieces of the first few kinds have.
@@ -226,21 +227,44 @@ proof fn Puzzle.solution_needs_room(
   }
 
   @area_is_supplied(rest, needed, needed.size)
-  @compatible_fit(rest, open, fits)
+  prove every number in rest {
+    every slot in @slots_of(number) { @covered(open).has(slot) }
+  } by {
+    prove 0 <= slot < @slots.size and range_list(0, @slots.size)[slot] == slot
+  }
+
+  prove @are_all_compatible(rest, fits)
+  @compatible_fit(rest, @covered(open), fits)
+  prove @area(needed, needed.size) <= @area_of(rest)
+  @compatible_fit_rooms(rest, open, @area(needed, needed.size), fits)
+}
+
+spec fn Puzzle.area_of(self, numbers: [Size]) -> Int {
+  numbers.sum(number => @slots_of(number).size)
+}
+
+spec fn Puzzle.are_all_compatible(
+  self,
+  numbers: [Size],
+  fits: pure fn(Side<Label, Mark>, Side<Label, Mark>) -> Bool,
+) -> Bool {
+  numbers.all_distinct(number => number) and every a in numbers {
+    every b in numbers { a == b or @are_compatible(a, b, fits) }
+  }
 }
 
 proof fn Puzzle.compatible_fit(
   self,
   rest: [Size],
-  open: [Size],
+  slots: [Int],
   fits: pure fn(Side<Label, Mark>, Side<Label, Mark>) -> Bool,
 ) {
-  require rest.all_distinct(number => number), every number in rest { open.has(number) }
-  require every a in rest {
-    every b in rest { a == b or @are_compatible(a, b, fits) }
+  require @are_all_compatible(rest, fits)
+  require every number in rest {
+    every slot in @slots_of(number) { slots.has(slot) }
   }
 
-  claim rest.sum(number => @slots_of(number).size) <= @covered(open).size
+  claim @area_of(rest) <= slots.size
 
   prove every j in 0..rest.size {
     every i in 0..j {
@@ -250,13 +274,7 @@ proof fn Puzzle.compatible_fit(
     @compatible_share_no_slot(rest[i], rest[j], fits)
   }
 
-  prove every number in rest {
-    every slot in @slots_of(number) { @covered(open).has(slot) }
-  } by {
-    prove 0 <= slot < @slots.size and range_list(0, @slots.size)[slot] == slot
-  }
-
-  parts_fit(rest.map(number => @slots_of(number)), @covered(open))
+  parts_fit(rest.map(number => @slots_of(number)), slots)
 }
 
 // This is how many pieces of each kind are left once some positions are chosen.

@@ -285,7 +285,8 @@ fn Puzzle.pick(self, open: [Size], needed: [Int], scout: Scout?) -> Size? {
   claim if result is some(at) { at < open.size } else { not @has_room(open, needed) }
 
   (of_kind, in_slot) = @count_positions(open)
-  var spare_slots: Size = in_slot.count(count => count > 0)
+  covered_slots: Size = in_slot.count(count => count > 0)
+  var spare_slots = covered_slots
   prove in_slot == range_list(0, @slots.size).map(each => @times_covered(open, each))
   for kind, count in needed {
     invariant spare_slots == @covered(open).size - @area(needed, kind)
@@ -296,6 +297,9 @@ fn Puzzle.pick(self, open: [Size], needed: [Int], scout: Scout?) -> Size? {
     if area > spare_slots or count > of_kind[kind] { return none }
     spare_slots -= Int(area)
   }
+
+  // This takes longer than the rest of a step, so a search that has to be long goes without it.
+  if scout is not none and not @rooms_might_take(open, covered_slots - spare_slots) { return none }
 
   // Dead ends show soonest at the kind or the slot that has the fewest choices. A slot settles
   // less, the more of them may stay empty.

@@ -1,0 +1,53 @@
+// Seeing that a room can't be filled, without trying to fill it.
+
+part of orientations
+
+// Says whether some positions might cover this many slots without overlapping.
+//
+// A room is some slots that those positions link to each other, and to no others. If all their
+// sizes are multiples of some number, so is the part of each room that they cover. So dominoes
+// leave a slot empty in each room of odd size.
+fn Puzzle.rooms_might_take(self, open: [Size], area: Int) -> Bool {
+  proved require every number in open { number < @positions.size }
+  claim result or not @rooms_can_take(open, area)
+
+  // A UnionFind can't hold more slots than this.
+  unit = @common_size(open)
+  if unit <= 1 or @slots.size > 1 << 32 { return true }
+
+  room_of = @rooms(open)
+  var sizes = List.filled(@slots.size, 0)
+  for done, room in room_of {
+    invariant every each, size in sizes { size == room_of[..done].count(other => other == each) }
+
+    sizes[room] += 1
+  }
+
+  area <= sizes.sum(size => i128(size - size % unit))
+}
+
+// Returns the greatest number that divides the size of each position.
+fn Puzzle.common_size(self, numbers: [Size]) -> Int {
+  proved require every number in numbers { number < @positions.size }
+  claim if result > 0 {
+    every number in numbers { @slots_of(number).size % result == 0 }
+  }
+
+  var unit = 0
+  for number in numbers { unit = unit.gcd(@positions[number].slots.size) }
+  unit
+}
+
+// Returns the room that each slot is in. Its number is that of its first slot.
+fn Puzzle.rooms(self, open: [Size]) -> List<Size> {
+  proved require @slots.size <= 1 << 32 and every number in open { number < @positions.size }
+  claim @are_rooms(result, open)
+
+  var rooms = graph.UnionFind.new()
+  for number in open {
+    slots = @positions[number].slots
+    for slot in slots[1..] { _ = rooms.union(slots[0], slot) }
+  }
+
+  rooms.labels(@slots.size)
+}
