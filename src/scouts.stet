@@ -11,9 +11,11 @@ part of orientations
 // What steers a scout. It only affects how soon there's an answer, and the order of the packings.
 type Scout {
   // Of the positions that could be tried next, the one with the highest priority is.
-  priorities: List<Int>,
+  priorities: List<(Int, Int)>,
   // How often this scout and earlier ones have had to take a piece back out of each slot.
   trouble: List<u32>,
+  // Whether it goes to a troublesome slot even if another has fewer choices.
+  seeks_trouble: Bool,
 }
 
 type Progress = at_solution | exhausted | unfinished
@@ -42,7 +44,7 @@ fn Puzzle.start_search(
     // Scouts get 1, 2, 1, 4, 1, 2, 1, 8… tries, since some answers take many starts and some take a
     // long one. Their share shrinks, so that they add little to a search that has to be long.
     work = one_try.saturating_mul(round & -round)
-    match @work_on(edit search, edit no_scout, work.saturating_mul(3 + round.bit_width()), fits) {
+    match @work_on(edit search, edit no_scout, work.saturating_mul(4 + round.isqrt()), fits) {
       :at_solution => break
       :exhausted => return none
       :unfinished => {}
@@ -104,15 +106,19 @@ fn Puzzle.work_on(
   :at_solution
 }
 
-// A scout tends to try large pieces first, since small ones fit in what those leave.
-fn Puzzle.next_scout(self, take previous: Scout?, seed: Int) -> Scout {
+// Each scout ranks the kinds anew. Large ones tend to come first, since small ones fit in what
+// those leave. Seeking trouble finds a part that can't be filled, but most trays are best filled
+// from their corners, so only some scouts do it.
+fn Puzzle.next_scout(self, take previous: Scout?, round: Int) -> Scout {
   proved require @can_steer(previous)
   claim @can_steer(result)
 
-  var rng = random.new(seed)
+  var rng = random.new(round)
+  ranks = @kinds.map(kind => rng.below(64 * (kind.cells.size - 1) + 1))
   Scout {
-    priorities: @positions.map(position => rng.below(64 * position.slots.size)),
+    priorities: @positions.map(position => (ranks[position.kind], rng.below(1024))),
     trouble: previous?.trouble else List.filled(@slots.size, u32(0)),
+    seeks_trouble: round % 3 == 0,
   }
 }
 
@@ -123,15 +129,17 @@ fn Scout.blame(edit self, slots: [Size]) {
   for slot in slots { @trouble[slot] = @trouble[slot].saturating_add(1) }
 }
 
-// Returns the slot with the fewest choices for the trouble that it has given. So a scout starts
-// where the earlier ones got stuck, and not with the easy part that they filled first.
+// Returns a slot that has few choices and has given much trouble. So a scout starts where earlier
+// ones got stuck, and not with the easy part that they filled first.
 fn Scout.hardest_slot(self, in_slot: [Int]) -> Size {
   proved require in_slot.size == @trouble.size and not in_slot.is_empty()
   claim result < in_slot.size
 
-  ease = List.filled_by(
-    in_slot.size,
-    slot => (in_slot[slot] == 0, (i128(in_slot[slot]) << 32) / (Int(@trouble[slot]) + 1)),
-  )
-  ease.find_min_by(key => key) else panic("there's a slot")
+  ease = List.filled_by(in_slot.size, slot => {
+    choices = in_slot[slot]
+    for_its_trouble = (i128(choices) << 32) / (Int(@trouble[slot]) + 1)
+    (choices == 0, if @seeks_trouble { 0 } else { choices }, for_its_trouble)
+  })
+
+  ease.find_min_by(key => key) else panic("a piece is needed, and it has a position")
 }
