@@ -21,6 +21,12 @@ spec fn Puzzle.room(self, number: Size, room_of: [Size]) -> Int {
   }
 }
 
+spec fn is_one_room(rooms: graph.UnionFind, slots: [Size]) -> Bool {
+  every slot in slots {
+    rooms.smallest_in_set(slot) == rooms.smallest_in_set(slots[0])
+  }
+}
+
 // However the positions are split into rooms, those have enough slots that can be used.
 spec fn Puzzle.rooms_can_take(self, numbers: [Size], area: Int) -> Bool {
   opaque
@@ -42,6 +48,14 @@ spec fn usable_slots(room_of: [Size], unit: Int, end: Int) -> Int {
   if end <= 0 or unit <= 0 { return 0 }
   size = room_of.count(room => room == end - 1)
   usable_slots(room_of, unit, end - 1) + size - size % unit
+}
+
+proof fn sizes_give_usable(sizes: [Int], room_of: [Size], unit: Int) {
+  require unit > 0, every room, size in sizes { size == room_of.count(each => each == room) }
+  decreases sizes.size
+  claim sizes.sum(size => size - size % unit) == usable_slots(room_of, unit, sizes.size)
+
+  if not sizes.is_empty() { sizes_give_usable(sizes[..sizes.size - 1], room_of, unit) }
 }
 
 // Positions that can be used together cover no more than that.
@@ -164,11 +178,4 @@ proof fn multiple_rounds_down(multiple: Int, size: Int, unit: Int) {
   claim multiple <= size - size % unit
 
   prove multiple / unit <= size / unit
-}
-
-proof fn divisors_chain(size: Int, large: Int, small: Int) {
-  require size >= 0, large > 0, small > 0, size % large == 0, large % small == 0
-  claim size % small == 0
-
-  prove size == (size / large) * (large / small) * small
 }

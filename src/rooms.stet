@@ -23,6 +23,7 @@ fn Puzzle.rooms_might_take(self, open: [Size], area: Int) -> Bool {
     sizes[room] += 1
   }
 
+  proof sizes_give_usable(sizes, room_of, unit)
   area <= sizes.sum(size => i128(size - size % unit))
 }
 
@@ -44,9 +45,16 @@ fn Puzzle.rooms(self, open: [Size]) -> List<Size> {
   claim @are_rooms(result, open)
 
   var rooms = graph.UnionFind.new()
-  for number in open {
+  for done, number in open {
+    invariant every each in open[..done] { is_one_room(rooms, @positions[each].slots) }
+
     slots = @positions[number].slots
-    for slot in slots[1..] { _ = rooms.union(slots[0], slot) }
+    for cell in 1..slots.size {
+      invariant every each in open[..done] { is_one_room(rooms, @positions[each].slots) }
+      invariant is_one_room(rooms, slots[..cell])
+
+      _ = rooms.union(slots[0], slots[cell])
+    }
   }
 
   rooms.labels(@slots.size)
