@@ -18,7 +18,8 @@ type Scout {
   seeks_trouble: Bool,
 }
 
-type Progress = at_solution | exhausted | unfinished
+// An unfinished search gives the most pieces that it had placed during its turn.
+type Progress = at_solution | exhausted | unfinished(Int)
 
 // Returns a search that has every solution ahead, or none if there's no solution.
 fn Puzzle.start_search(
@@ -34,6 +35,7 @@ fn Puzzle.start_search(
   // This is enough to place every piece, if none is taken back.
   one_try = @pieces.size.saturating_mul(@positions.size + @slots.size)
   var search = Search.new(@positions.size), no_scout: Scout? = none, scout: Scout? = none
+  var deepest = 0
   proof @search_can_start(search, fits)
   for round in 1..Int.max_value() {
     invariant @is_searched_by(search, fits) and no_scout is none and @can_steer(scout)
@@ -47,7 +49,7 @@ fn Puzzle.start_search(
     match @work_on(edit search, edit no_scout, work.saturating_mul(4 + round.isqrt()), fits) {
       :at_solution => break
       :exhausted => return none
-      :unfinished => {}
+      :unfinished(depth) => deepest = max(deepest, depth)
     }
 
     scout = @next_scout(scout, round)
@@ -56,7 +58,8 @@ fn Puzzle.start_search(
     match @work_on(edit fresh, edit scout, work, fits) {
       :at_solution => return fresh
       :exhausted => return none
-      :unfinished => {}
+      // A scout that stays this shallow has found what's hard, and has far less left to try.
+      :unfinished(depth) => if depth < deepest / 4 { (search, deepest) = (fresh, depth) }
     }
   }
 
@@ -81,7 +84,7 @@ fn Puzzle.work_on(
     }
   }
 
-  var work_left = work
+  var work_left = work, deepest = 0
   while not @is_at_solution(search) {
     decreases steps_left(search.open_counts)
     invariant @is_searched_by(search, fits)
@@ -93,10 +96,11 @@ fn Puzzle.work_on(
       }
     }
 
-    if work_left < 0 { return :unfinished }
+    if work_left < 0 { return :unfinished(deepest) }
     work_left -= search.open().size + @slots.size
 
     (depth, last) = (search.chosen.size, search.chosen.last())
+    deepest = max(deepest, depth)
     if not @advance(edit search, scout, fits) { return :exhausted }
     if search.chosen.size < depth and last is some(taken_back) and edit scout is some(learner) {
       learner.blame(@positions[taken_back].slots)

@@ -161,3 +161,13 @@ test "separate rooms of odd sizes can't be filled with dominoes" {
   pieces = List.filled((first.cells.size + second.cells.size) / 2, box(2, 1))
   expect_answer(any_way_round(first.joined(shifted(second, 20, 0))), pieces, has_packing: false)
 }
+
+// Each piece has to be tried in the small part, with each of the others.
+test "a small part is ruled out even if each piece has its own label" {
+  tray = box(6, 9).joined(shifted(box(3, 3), 20, 0))
+  expect_answer(
+    any_way_round(tray),
+    each_labeled(List.filled(21, drawn("##/#."))),
+    has_packing: false,
+  )
+}
