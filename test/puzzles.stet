@@ -46,8 +46,11 @@ fn dominoes(count: Size) -> List<Tile> { List.filled(count, tray(2, 1)) }
 fn main() {
   // slow/pentominoes.sh asks for these, which can take over a minute together.
   if Env.args() is ["slow"] {
-    check("the pentominoes", 9356, 1m, () => all(tray(6, 10), pentominoes()))
-    check("the distinct pentominoes", 2339, 1m, () => distinct(tray(10, 6), pentominoes()))
+    for container in [tray(6, 10), tray(10, 6)] {
+      check("the pentominoes", 9356, 1m, () => all(container, pentominoes()))
+      check("the distinct pentominoes", 2339, 1m, () => distinct(container, pentominoes()))
+    }
+
     return
   }
 

@@ -171,3 +171,24 @@ test "a small part is ruled out even if each piece has its own label" {
     has_packing: false,
   )
 }
+
+// In these, it's a scout that finds the first packing, and goes on to the rest.
+test "a limit gives the start of the list, whichever search found it" {
+  (tray, pieces) = each(
+    (two_rooms(7), List.filled(51, box(2, 1))),
+    (
+      box(13, 9),
+      List.filled(21, box(1, 1)) + List.filled(14, box(2, 2)) + List.filled(5, box(2, 4)),
+    ),
+  )
+
+  many = tray.packings(pieces, squares, any_cell, any_face, limit: 30)
+  distinct = tray.distinct_packings(pieces, squares, squares, any_cell, any_face, limit: 10)
+  expect Set.of(many).size == 30 and distinct.size == 10
+  expect many.filter(poses => distinct.has(poses)) == distinct
+
+  limit = each(1, 2, 7)
+  expect tray.packings(pieces, squares, any_cell, any_face, limit) == many[..limit]
+  expect tray.distinct_packings(pieces, squares, squares, any_cell, any_face, limit)
+    == distinct[..limit]
+}
