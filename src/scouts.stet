@@ -10,7 +10,7 @@ part of orientations
 
 // What steers a scout. It only affects how soon there's an answer, and the order of the packings.
 type Scout {
-  // Of the positions that could be tried next, the one with the highest priority is.
+  // Of the positions that could come next, it tries the one with the highest priority.
   priorities: List<(Int, Int)>,
   // How often this scout and earlier ones have had to take a piece back out of each slot.
   trouble: List<u32>,
@@ -35,7 +35,7 @@ fn Puzzle.start_search(
   // This is enough to place every piece, if none is taken back.
   one_try = @pieces.size.saturating_mul(@positions.size + @slots.size)
   var search = Search.new(@positions.size), no_scout: Scout? = none, scout: Scout? = none
-  var deepest = 0
+  var shallowest = @pieces.size / 4
   proof @search_can_start(search, fits)
   for round in 1..Int.max_value() {
     invariant @is_searched_by(search, fits) and no_scout is none and @can_steer(scout)
@@ -49,7 +49,7 @@ fn Puzzle.start_search(
     match @work_on(edit search, edit no_scout, work.saturating_mul(4 + round.isqrt()), fits) {
       :at_solution => break
       :exhausted => return none
-      :unfinished(depth) => deepest = max(deepest, depth)
+      :unfinished(depth) => shallowest = min(shallowest, depth)
     }
 
     scout = @next_scout(scout, round)
@@ -58,8 +58,9 @@ fn Puzzle.start_search(
     match @work_on(edit fresh, edit scout, work, fits) {
       :at_solution => return fresh
       :exhausted => return none
-      // A scout that stays this shallow has found what's hard, and has far less left to try.
-      :unfinished(depth) => if depth < deepest / 4 { (search, deepest) = (fresh, depth) }
+      // A scout that gets stuck early, and earlier than any search has, has found what's hard. It
+      // has the least left to try, so it takes over.
+      :unfinished(depth) => if depth < shallowest { (search, shallowest) = (fresh, depth) }
     }
   }
 
