@@ -13,9 +13,10 @@ None.
 7. Every listed position and packing can really be made: its turns are allowed, it's inside the container, nothing overlaps, and the caller's tests pass.
 8. Without a limit, no position or packing is left out. None is ever listed twice.
 9. Without a limit, every packing is alike to exactly one listed distinct packing.
-10. A shape turned in place is what the turn alone makes of it, only shifted.
-11. Its middle moves by at most half a cell along each axis, and not at all where the grid allows.
-12. Turning in place never makes a shape drift. Two turns in a row leave it where their composition does, and a turn's inverse puts it back.
+10. A limit gives the start of the unlimited list, whose order is the same on every run.
+11. A shape turned in place is what the turn alone makes of it, only shifted.
+12. Its middle moves by at most half a cell along each axis, and not at all where the grid allows.
+13. Turning in place never makes a shape drift. Two turns in a row leave it where their composition does, and a turn's inverse puts it back.
 
 ## Other rules
 - A marking doesn't point anywhere. It goes with its face, and its value never changes, even in a mirror.
@@ -34,5 +35,5 @@ None.
 - If a placement that fits would be out of range, `placements` fails as a whole, and doesn't just leave that one out. One that doesn't fit can't make it fail.
 - A shape with no cells has one orientation, one symmetry for each turn, and no placements or positions. So a list of pieces that has one has no packings.
 - A container or piece off z = 0 is refused if either set of moves is for squares. That comes before any other answer, even with a limit of zero, no pieces or too many.
-- The cell test may be asked about a pose that turns out not to be inside the container. In a packing, the face test may be asked about a contact many times, and about contacts that are in no packing.
+- The cell test may be asked about a cell more than once, and about a pose that turns out not to be inside the container. In a packing, the face test may be asked about a contact many times, and about contacts that are in no packing.
 - A listed distinct packing is the first of its family in the order of `packings`.

@@ -118,7 +118,7 @@ test "the Soma cube has 240 solutions" {
 - `suits` gets the container's `Cell`, and then the piece's as it would be after the move.
 - Cells may stay empty, pieces needn't touch, and the container makes no contacts.
 - Poses that leave a piece identical count as one, and so do packings that leave the same set of placed pieces. To tell two identical pieces apart, give them different labels.
-- `limit` is optional. With `limit: 5`, you get the first five of the whole list, and the search stops there.
+- `limit` is optional. With `limit: 5`, you get the first five of the whole list, and the search stops there. The order is the same on every run, but may change in a later version.
 - These calls fail only with `:not_flat`, if some of the moves are for squares, and the container or a piece isn't at z = 0.
 
 ## Sizes
@@ -137,17 +137,34 @@ No call searches empty space. `canonical` sorts the cells once for each turn, wh
 | Two rods of 8,000 | One face of each | 3 | 60 s | 23 MB |
 | Two strips of 2 by 4,000 | One row of faces on each | 8,001 | 90 s | 1.6 GB |
 
-`positions` tries each orientation of the piece at each cell of the container. Both lists of packings first find and hold every position of every different piece, even with a limit. Placing a piece then takes a pass over the positions that are left, so time grows with the square of a large number of pieces. `distinct_packings` makes the same search as `packings`, and also holds the cells of each placed piece that it meets. Packing is a hard problem, so even one packing can take very long to find or to rule out. These were measured with tests that accept everything:
+`positions` tries each orientation of the piece at each cell of the container, and soon drops a place where it sticks out. A square of 1,000 by 1,000 took 1 s in a tray of the same size.
+
+Both lists of packings first find and hold every position of every different piece, even with a limit. `distinct_packings` makes the same search as `packings`. It also holds the orientations of each piece, and a few numbers for each placed piece that it meets. These were measured with tests that accept everything, on a machine about half as fast as the one above:
 
 | Puzzle | Packings | Time | Memory | Distinct, with mirrors | Time | Memory |
 |-|-|-|-|-|-|-|
-| The Soma cube | 11,520 | 0.4 s | 4 MB | 240 | 0.4 s | 3 MB |
-| The 12 pentominoes in 6 by 10, or 10 by 6, with mirrors | 9,356 | 15 s | 5 MB | 2,339 | 15 s | 4 MB |
-| 28 dominoes in 7 by 8 | 1,292,697 | 2 s | 1.4 GB | 324,617 | 3 s | 350 MB |
-| One domino in 1,000 by 1,000 | 1,998,000 | 1 s | 560 MB | 250,000 | 8 s | 1.7 GB |
-| Two squares of 30 by 30 in 64 by 64 | 36,300 | 0.5 s | 19 MB | 4,599 | 2 s | 620 MB |
+| The Soma cube | 11,520 | 0.7 s | 4 MB | 240 | 0.8 s | 3 MB |
+| The 12 pentominoes in 6 by 10, or 10 by 6, with mirrors | 9,356 | 30 s | 5 MB | 2,339 | 30 s | 3 MB |
+| 28 dominoes in 7 by 8 | 1,292,697 | 4 s | 1.4 GB | 324,617 | 6 s | 350 MB |
+| One domino in 1,000 by 1,000 | 1,998,000 | 1 s | 560 MB | 250,000 | 6 s | 1.2 GB |
+| Two squares of 30 by 30 in 64 by 64 | 36,300 | 1 s | 17 MB | 4,599 | 1 s | 13 MB |
+| One square of 50 by 50 in 100 by 100 | 2,601 | 0.5 s | 85 MB | 351 | 0.5 s | 85 MB |
+| One square of 100 by 100 in 200 by 200 | 10,201 | 10 s | 1.3 GB | 1,326 | 10 s | 1.3 GB |
 
-With a limit of 5, filling a square tray took 3 ms or less for 50 dominoes, 0.6 s for 5,000, and 70 s and 70 MB for 45,000.
+Until it has a first packing, the search also tries fresh starts, with other pieces first and in other parts of the container. So the order of the pieces, and how the container lies, seldom matter. With `limit: 1`, nearly all of 6,000 kits of bricks cut from trays with sides of 8 to 13 took under 0.1 s. So did rooms joined by passages and filled with dominoes, and trays with a small part that can't be filled. The slowest took 0.5 s.
+
+### What can be slow
+No search is quick on every puzzle, so even one packing can take very long to find or to rule out. To give up after a while, make the call inside `tasks.isolated`, with a limit on its time or memory.
+
+| Puzzle | What it takes | What you can do |
+|-|-|-|
+| One that's impossible for a reason such as coloring | Dominoes on a chessboard without two opposite corners take 1 s to rule out. On 10 by 10, expect no answer. | Check such a rule yourself first. Here, count the black and white cells. |
+| A jigsaw of hundreds of pieces | Seconds to minutes or more | Have `suits` refuse what you know is wrong, such as a blank edge that isn't on the border. |
+| A huge container, even with a limit | The Soma pieces in a box with sides of 64 took 14 s and 3 GB. | Pass just a part of the container that's large enough. |
+| Thousands of pieces | Time grows with the square of their number. 5,000 dominoes took 1.5 s, and 45,000 take minutes. | Fill the container a part at a time. |
+| A large piece with very many positions | Each position costs time for each cell of the piece, and memory too in a packing. `positions` took two minutes for 200 by 200 in 400 by 400. | Use larger cells, or trim the container to where the piece may go. |
+| Many pieces that differ only in their labels | Each dead end is tried with each of them. Ruling out 39 bent pieces for a separate 3 by 3 took 1 s and not 4 ms, and a larger part takes far longer. | If your tests don't read the labels, give those pieces one label. You still get a pose for each. |
+| Many packings of a puzzle that has few, or is hard | Fresh starts only help with the first packing. | Use `limit: 1` if one will do. |
 
 ## What's proved
 Placements and positions count as one here if they leave the piece identical, and packings do if they leave the same set of placed pieces.
@@ -168,16 +185,18 @@ Placements and positions count as one here if they leave the piece identical, an
 
 Where the proofs stop:
 - The proofs about shapes are checked for Int labels and markings, with any face test, cell test or relabeling that has no effects, and for the calls in the demo and the scripts in test/. They aren't checked for every type. If a claim of yours relies on one, your `stet prove` checks it for your types. slow/importer.sh does that for `()`, Text and a variant, so run it after changing a proof.
-- Nothing is proved about how much time or memory a call needs, and the proofs assume that neither runs out. Even with `limit: 1`, a small puzzle can take minutes or more with its pieces in one order, and milliseconds in another.
+- Nothing is proved about how much time or memory a call needs, and the proofs assume that neither runs out.
 - The proofs take the claims of Stet's standard library as given.
 - Other arithmetic on bare Points and Poses is checked for overflow at run time. What's proved of it covers the calls that return.
 
 These are only tested:
 - That `placements` needs little memory for thin or scattered shapes, if few contacts fit.
+- That `positions` is quick for a piece as large as its container, and that a large piece's distinct packings need at most twice the memory of all its packings.
+- That easy puzzles get their first packing, or none, within two seconds: kits of bricks in any order, rooms with dominoes however they lie, and trays with a small part that can't be filled.
 - That a limit gives the start of the unlimited list of packings, and that a distinct packing is the first of its family.
 - That the search stops at its limit, and doesn't start if the pieces have too many cells.
 - What an argument means if you leave it out: that `Turn.about(axis)` is one quarter turn, `Point(x, y)` is at z = 0, and no `limit` gives the whole list.
 - That the range is 10^18. The proofs use whatever `max_distance` is.
 - Other types of label and marking, and the text of turns, points and failures.
 
-The tests also compare the package with a slow model, with canonical forms that are written out, and with the published counts of polyominoes, polycubes and packings. test/large.stet checks the answers for a million cells, and for the placements of two blocks of 1,000. test/puzzles.stet counts the pentominoes' packings of 4 by 15, and checks that 5 packings of 50 dominoes take under a second. slow/pentominoes.sh checks that a built program makes each list for 6 by 10 in under a minute. `stet test` doesn't run that one, so run it after changing the search. No test checks the megabytes above, or the times more closely.
+The tests also compare the package with a slow model, with canonical forms that are written out, and with the published counts of polyominoes, polycubes and packings. test/large.stet checks the answers for a million cells, and for the placements of two blocks of 1,000, and that the positions of a square of 1,000 by 1,000 take under ten seconds. test/puzzles.stet counts the pentominoes' packings of 4 by 15, and checks that 5 packings of 50 dominoes take under a second. slow/pentominoes.sh checks that a built program makes each list for 6 by 10, either way round, in under a minute. `stet test` doesn't run that one, so run it after changing the search. No test checks the megabytes above, or the times more closely.

@@ -2,6 +2,7 @@
 //
 // It picks a position, finds the packings that use it, and then those that don't. So none is missed
 // or found twice, whichever it picks. It doesn't recurse, since there may be very many pieces.
+// scouts.stet gets it as far as the first one.
 
 part of orientations
 
