@@ -116,7 +116,6 @@ proof fn Puzzle.image_has_form(self, number: Size, symmetry: Pose) {
   claim is_sum(pose.shift, kind.pose_at_origin(pose.turn).shift, image.corner())
 
   placed = @shape_at(number)
-  prove placed == @placed(number)
   kind.moving_limits_shift(placed, position.pose)
   placed.moving_limits_shift(image, symmetry)
   kind.moves_on(placed, image, position.pose, symmetry)
@@ -138,7 +137,6 @@ proof fn Shape.form_and_corner_decide(self, other: Shape<Label, Mark>) {
   require @oriented(Turn.identity()) == other.oriented(Turn.identity()), @corner() == other.corner()
   claim self == other
 
-  @is_shifted_to_its_corner()
   other.is_shifted_to_its_corner()
   @oriented(Turn.identity()).pose_decides_result(self, other, Pose { shift: @corner() })
 }

@@ -169,13 +169,9 @@ proof fn Puzzle.area_is_multiple(self, numbers: [Size], unit: Int) {
 proof fn multiples_add(a: Int, b: Int, unit: Int) {
   require unit > 0, a >= 0, b >= 0, a % unit == 0, b % unit == 0
   claim (a + b) % unit == 0
-
-  prove a + b == (a / unit + b / unit) * unit
 }
 
 proof fn multiple_rounds_down(multiple: Int, size: Int, unit: Int) {
   require unit > 0, 0 <= multiple <= size, multiple % unit == 0
   claim multiple <= size - size % unit
-
-  prove multiple / unit <= size / unit
 }

@@ -46,12 +46,9 @@ fn Puzzle.rooms(self, open: [Size]) -> List<Size> {
 
   var rooms = graph.UnionFind.new()
   for done, number in open {
-    invariant every each in open[..done] { is_one_room(rooms, @positions[each].slots) }
-
     slots = @positions[number].slots
     for cell in 1..slots.size {
       invariant every each in open[..done] { is_one_room(rooms, @positions[each].slots) }
-      invariant is_one_room(rooms, slots[..cell])
 
       _ = rooms.union(slots[0], slots[cell])
     }

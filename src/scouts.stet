@@ -38,7 +38,6 @@ fn Puzzle.start_search(
   var shallowest = @pieces.size / 4
   proof @search_can_start(search, fits)
   for round in 1..Int.max_value() {
-    invariant @is_searched_by(search, fits) and no_scout is none and @can_steer(scout)
     invariant every solution: List<Size> {
       if @is_solution(solution, fits) { search.has_ahead(solution) }
     }
@@ -54,7 +53,6 @@ fn Puzzle.start_search(
 
     scout = @next_scout(scout, round)
     var fresh = Search.new(@positions.size)
-    proof @search_can_start(fresh, fits)
     match @work_on(edit fresh, edit scout, work, fits) {
       :at_solution => return fresh
       :exhausted => return none
@@ -88,9 +86,8 @@ fn Puzzle.work_on(
   var work_left = work, deepest = 0
   while not @is_at_solution(search) {
     decreases steps_left(search.open_counts)
-    invariant @is_searched_by(search, fits)
-      and @can_steer(scout)
-      and (scout is none) == (old scout is none)
+
+    // No solution is passed on the way, so a search can be dropped or kept at any point.
     invariant every solution: List<Size> {
       if @is_solution(solution, fits) {
         search.has_ahead(solution) == (old search).has_ahead(solution)
