@@ -164,7 +164,7 @@ No search is quick on every puzzle, so even one packing can take very long to fi
 | Thousands of pieces | Time grows with the square of their number. 5,000 dominoes took 1.5 s, and 45,000 take minutes. | Fill the container a part at a time. |
 | A large piece with very many positions | Each position costs time for each cell of the piece, and memory too in a packing. `positions` took two minutes for 200 by 200 in 400 by 400. | Use larger cells, or trim the container to where the piece may go. |
 | Many pieces that differ only in their labels | Each dead end is tried with each of them. Ruling out 39 bent pieces for a separate 3 by 3 took 1 s and not 4 ms, and a larger part takes far longer. | If your tests don't read the labels, give those pieces one label. You still get a pose for each. |
-| Many packings of a puzzle that has few, or is hard | Fresh starts only help with the first packing. | Use `limit: 1` if one will do. |
+| More than one packing | Fresh starts only help with the first, so a later one can take much longer. | Use `limit: 1` if one will do. |
 
 ## What's proved
 Placements and positions count as one here if they leave the piece identical, and packings do if they leave the same set of placed pieces.
