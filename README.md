@@ -126,7 +126,7 @@ A cell can be up to 10^18 from the origin and from its shape's other cells, alon
 
 No call searches empty space. `canonical` sorts the cells once for each turn, which took 2 s for a million cells. `pose_in_place` makes one pass over the cells, and `turned_in_place` also sorts them once, which took 0.2 s for a million.
 
-`placements` looks at each pair of cells, and each pair of uncovered faces, in each orientation of the piece. So thin or scattered shapes take longer than solid ones. It holds all of those orientations at once, so make the smaller shape the piece. For one orientation at a time, it also holds each shift at which some contact passes `fits`, even if another contact rules it out. These were measured with 24 orientations:
+`placements` is meant for shapes of up to a few thousand cells each. It looks at each pair of cells, and each pair of uncovered faces, in each orientation of the piece. So thin or scattered shapes take longer than solid ones. It holds all of those orientations at once, so make the smaller shape the piece. For one orientation at a time, it also holds each shift at which some contact passes `fits`, even if another contact rules it out. These were measured with 24 orientations:
 
 | Shapes | What fits | Placements | Time | Memory |
 |-|-|-|-|-|
