@@ -25,6 +25,15 @@ test "the first cell that differs decides, by position, label and then markings"
   ]
 }
 
+test "a canonical form is at the origin, even if the shape is above the plane" {
+  domino = Sample.filled([Point(3, 4, 7), Point(4, 4, 7)], 0)
+  expect domino.canonical(squares) == Sample.filled([origin, Point(0, 1)], 0)
+}
+
+test "a shape with no cells is its own canonical form" {
+  expect Sample.new([]).canonical(squares) == Sample.new([])
+}
+
 // Callers save canonical forms, so a change to any answer in these three tests would lose their
 // data.
 test "a saved die is still canonical" {

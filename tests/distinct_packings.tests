@@ -1,10 +1,10 @@
 import orientations {
-  Cell, Marks, Moves, Point, Shape, cubes, cubes_with_mirrors, max_distance, origin, squares,
+  Cell, Marks, Moves, Point, Shape, Turn, cubes, cubes_with_mirrors, max_distance, origin, squares,
   squares_with_mirrors,
 }
 import ./puzzles {
-  any_cell, any_face, box, labeled, plain, plugs_meet, soma_pieces, stud, stud_and_socket,
-  stud_then_socket, three_dominoes,
+  any_cell, any_face, box, drawn, labeled, pentominoes, plain, plugs_meet, soma_pieces, stud,
+  stud_and_socket, stud_then_socket, three_dominoes,
 }
 import ./samples { Sample }
 
@@ -50,6 +50,52 @@ test "the Soma cube has 480 solutions, or 240 if mirror images are alike" {
   (cube, pieces) = (box(3, 3, 3), soma_pieces())
   expect cube.distinct_packings(pieces, cubes, cubes, any_cell, any_face).size == 480
   expect cube.distinct_packings(pieces, cubes, cubes_with_mirrors, any_cell, any_face).size == 240
+}
+
+test "a calendar puzzle has 79 solutions for one date, and no two are alike" {
+  tray = drawn(".#####/######/#######/.######/#######/#######/###")
+  pieces = [box(2, 3)] + "LNPUVYZ".bytes.map(name => pentomino(name))
+  moves = squares_with_mirrors
+  found = tray.packings(pieces, moves, any_cell, any_face)
+  expect found.size == 79
+  expect tray.distinct_packings(pieces, moves, moves, any_cell, any_face) == found
+}
+
+fn pentomino(name: u8) -> Sample {
+  pentominoes()["FILNPTUVWXYZ".find(name) else panic("not a pentomino")]
+}
+
+test "six blocks go in a cube in one way, which leaves a diagonal empty" {
+  (cube, blocks) = (box(3, 3, 3), List.filled(6, box(1, 2, 2)))
+  found = cube.packings(blocks, cubes, any_cell, any_face)
+  expect found.size == 8
+  for compared_by in [cubes, cubes_with_mirrors] {
+    expect cube.distinct_packings(blocks, cubes, compared_by, any_cell, any_face).size == 1
+  }
+
+  for poses in found {
+    placed = poses.map(pose => blocks[0].moved(pose))
+    empty = cube.cells.map(cell => cell.at).filter(at => not placed.any(block => block.has(at)))
+    corner = empty[0]
+    expect [corner.x, corner.y, corner.z].all(along => along != 1)
+    expect empty == [corner, Point(1, 1, 1), Point(2, 2, 2).minus(corner)]
+  }
+}
+
+test "packings can be compared by more or fewer turns than the pieces make" {
+  (cube, dominoes) = (box(2, 2, 2), List.filled(4, box(2, 1)))
+  upright = Moves.generated_by(:cubes, [Turn.about(:z)])
+  (moves, all, by_upright, by_any) = each((upright, 4, 2, 2), (cubes, 9, 4, 2))
+  expect cube.packings(dominoes, moves, any_cell, any_face).size == all
+  expect cube.distinct_packings(dominoes, moves, upright, any_cell, any_face).size == by_upright
+  expect cube.distinct_packings(dominoes, moves, cubes, any_cell, any_face).size == by_any
+}
+
+test "mirrors only make packings alike if each piece's mirror image is there too" {
+  (tray, l, j) = (box(4, 4), drawn("###/#.."), drawn("###/..#"))
+  kits: List<List<Sample>> = [[l], [l, l], [l, j]]
+  expect kits.map(kit => tray.packings(kit, squares, any_cell, any_face).size) == [24, 86, 156]
+  expect kits.map(kit => counts(tray, kit)) == [[6, 6], [24, 24], [39, 22]]
 }
 
 test "a limit counts the distinct packings, and ends the search" {

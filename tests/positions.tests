@@ -1,6 +1,6 @@
 import orientations { Point, cubes, max_distance, origin, squares, squares_with_mirrors }
 import ./model
-import ./puzzles { CellTest, any_cell, box, checkered, drawn, pentominoes, plain }
+import ./puzzles { CellTest, any_cell, box, checkered, drawn, labeled, pentominoes, plain }
 import ./samples { MovesSketch, Sample, Sketch }
 
 test "the pentominoes have 2,056 positions in a 6 by 10 tray" {
@@ -15,6 +15,18 @@ test "a cell test halves the positions of a black and white domino" {
   (tray, domino) = (checkered(box(2, 3)), checkered(box(2, 1)))
   expect tray.positions(domino, squares, any_cell).size == 14
   expect tray.positions(domino, squares, (ours, theirs) => ours.label == theirs.label).size == 7
+}
+
+test "one dot on a large piece decides its position" {
+  dot = each(Point(1, 1), Point(2, 0), Point(4, 4))
+  tray = labeled(box(10, 10), at => Int(at == dot))
+  piece = labeled(box(8, 8), at => Int(at == origin))
+  expect tray.positions(piece, squares, any_cell).size == 36
+
+  poses = tray.positions(piece, squares, (ours, theirs) => ours.label == theirs.label)
+  expect poses.size == Int(dot != Point(4, 4))
+  expect poses.all(pose => pose.point(origin) == dot)
+  expect poses.all(pose => piece.moved(pose).bounds()?.low == dot)
 }
 
 test "a piece can reach across a hole, but can't cover it" {

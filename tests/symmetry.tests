@@ -30,6 +30,19 @@ test "a shape with no cells has one orientation, and every symmetry" {
   expect Sample.new([]).symmetries(cubes).size == 24
 }
 
+test "two poses take a domino onto another, and bring it down to the plane" {
+  raised = Sample.filled([Point(3, 4, 7), Point(4, 4, 7)], 0)
+  expect raised.poses_onto(Sample.filled([origin, Point(1, 0)], 0), squares)
+    == [Pose { shift: Point(-3, -4, -7) }, Pose { turn: Turn.about(:z, 2), shift: Point(4, 4, -7) }]
+}
+
+test "each turn takes a shape with no cells onto another, and none onto a domino" {
+  (empty, domino) = (Sample.new([]), Sample.filled([origin, Point(1, 0)], 0))
+  expect empty.poses_onto(empty, squares) == squares.turns.map(turn => Pose { turn })
+  expect empty.poses_onto(domino, squares).is_empty()
+  expect domino.poses_onto(empty, squares).is_empty()
+}
+
 test "orientations agree with the model" (sketch: Sketch, allowed: MovesSketch) {
   (shape, moves) = (sketch.shape(), allowed.moves())
   found = shape.orientations(moves)
