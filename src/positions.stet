@@ -104,13 +104,17 @@ fn Shape.inner_corners(
   corners
 }
 
+// A sample has one cell in this many. So it adds about 3% to the work at a place where the piece
+// fits, and a smaller piece, which is quick to test whole, has none.
+const cells_per_sampled_cell = 32
+
 // Returns a few cells from all over the shape. Neighbors tend to pass or fail together, so if a
 // large piece sticks out, these show it much sooner than its cells do in order.
 fn Shape.sample(self) -> List<Cell<Label, Mark>> {
   claim every cell in result { @cells.has(cell) }
 
   var rng = random.new(0)
-  List.filled_by(@cells.size / 32, _ => @cells[rng.below(@cells.size)])
+  List.filled_by(@cells.size / cells_per_sampled_cell, _ => @cells[rng.below(@cells.size)])
 }
 
 fn Shape.accepts(

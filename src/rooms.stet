@@ -2,6 +2,9 @@
 
 part of orientations
 
+// A UnionFind can't hold more items than this.
+const max_union_find_size = 1 << 32
+
 // Says whether some positions might cover this many slots without overlapping.
 //
 // A room is some slots that those positions link to each other, and to no others. If all their
@@ -11,9 +14,11 @@ fn Puzzle.rooms_might_take(self, open: [Size], area: Int) -> Bool {
   proved require every number in open { number < @positions.size }
   claim result or not @rooms_can_take(open, area)
 
-  // A UnionFind can't hold more slots than this.
+  if @slots.size > max_union_find_size { return true }
+
+  // Every size is a multiple of 1, so that unit rules nothing out. It's 0 if no position is open.
   unit = @common_size(open)
-  if unit <= 1 or @slots.size > 1 << 32 { return true }
+  if unit <= 1 { return true }
 
   room_of = @rooms(open)
   var sizes = List.filled(@slots.size, 0)
@@ -41,7 +46,8 @@ fn Puzzle.common_size(self, numbers: [Size]) -> Int {
 
 // Returns the room that each slot is in. Its number is that of its first slot.
 fn Puzzle.rooms(self, open: [Size]) -> List<Size> {
-  proved require @slots.size <= 1 << 32 and every number in open { number < @positions.size }
+  proved require @slots.size <= max_union_find_size
+    and every number in open { number < @positions.size }
   claim @are_rooms(result, open)
 
   var rooms = graph.UnionFind.new()

@@ -8,6 +8,31 @@
 
 part of orientations
 
+// The numbers below were tuned on the puzzles in tests/easy_puzzles.tests. Changing one can't lose
+// a packing, but it can change their order.
+
+// A scout can only take over if it gets stuck with less than a quarter of the pieces placed. One
+// that gets farther hasn't shown that the start is what's hard.
+const early_divisor = 4
+
+// The search gets at least this many times the work of each scout, since it keeps its progress.
+const least_search_share = 4
+
+// A kind's rank is drawn from this many steps for each cell after its first. That's enough for ties
+// to be rare, and single cells always have the lowest rank.
+const ranks_per_cell = 64
+
+// Positions of the same rank are put in a random order, by a draw from this many numbers.
+const tie_breakers = 1024
+
+// Seeking trouble finds a part that can't be filled, but most trays are best filled from their
+// corners. So only one scout in this many does it.
+const rounds_per_seeker = 3
+
+// A slot's choices are multiplied by this before they're divided by its trouble. Trouble is a u32,
+// so the quotient never rounds down to zero.
+const trouble_scale = 1 << 32
+
 // What steers a scout. It only affects how soon there's an answer, and the order of the packings.
 type Scout {
   // Of the positions that could come next, it tries the one with the highest priority.
@@ -35,7 +60,7 @@ fn Puzzle.start_search(
   // This is enough to place every piece, if none is taken back.
   one_try = @pieces.size.saturating_mul(@positions.size + @slots.size)
   var search = Search.new(@positions.size), no_scout: Scout? = none, scout: Scout? = none
-  var shallowest = @pieces.size / 4
+  var shallowest = @pieces.size / early_divisor
   proof @search_can_start(search, fits)
   for round in 1..Int.max_value() {
     invariant every solution: List<Size> {
@@ -45,7 +70,8 @@ fn Puzzle.start_search(
     // Scouts get 1, 2, 1, 4, 1, 2, 1, 8… tries, since some answers take many starts and some take a
     // long one. Their share shrinks, so that they add little to a search that has to be long.
     work = one_try.saturating_mul(round & -round)
-    match @work_on(edit search, edit no_scout, work.saturating_mul(4 + round.isqrt()), fits) {
+    share = least_search_share + round.isqrt()
+    match @work_on(edit search, edit no_scout, work.saturating_mul(share), fits) {
       :at_solution => break
       :exhausted => return none
       :unfinished(depth) => shallowest = min(shallowest, depth)
@@ -109,18 +135,17 @@ fn Puzzle.work_on(
 }
 
 // Each scout ranks the kinds anew. Large ones tend to come first, since small ones fit in what
-// those leave. Seeking trouble finds a part that can't be filled, but most trays are best filled
-// from their corners, so only some scouts do it.
+// those leave.
 fn Puzzle.next_scout(self, take previous: Scout?, round: Int) -> Scout {
   proved require @can_steer(previous)
   claim @can_steer(result)
 
   var rng = random.new(round)
-  ranks = @kinds.map(kind => rng.below(64 * (kind.cells.size - 1) + 1))
+  ranks = @kinds.map(kind => rng.below(ranks_per_cell * (kind.cells.size - 1) + 1))
   Scout {
-    priorities: @positions.map(position => (ranks[position.kind], rng.below(1024))),
+    priorities: @positions.map(position => (ranks[position.kind], rng.below(tie_breakers))),
     trouble: previous?.trouble else List.filled(@slots.size, u32(0)),
-    seeks_trouble: round % 3 == 0,
+    seeks_trouble: round % rounds_per_seeker == 0,
   }
 }
 
@@ -139,7 +164,7 @@ fn Scout.hardest_slot(self, in_slot: [Int]) -> Size {
 
   ease = List.filled_by(in_slot.size, slot => {
     choices = in_slot[slot]
-    for_its_trouble = (i128(choices) << 32) / (Int(@trouble[slot]) + 1)
+    for_its_trouble = i128(choices) * trouble_scale / (Int(@trouble[slot]) + 1)
     (choices == 0, if @seeks_trouble { 0 } else { choices }, for_its_trouble)
   })
 
