@@ -36,9 +36,19 @@ spec fn Puzzle.is_searched_by(
   }
 }
 
-spec fn Puzzle.can_steer(self, scout: Scout?) -> Bool {
-  if scout is some(guide) {
-    guide.priorities.size == @positions.size and guide.trouble.size == @slots.size
+// The search passed no solution on the way, so it can be dropped or kept at any point. If it's
+// over, none was ahead.
+spec fn Puzzle.keeps_solutions(
+  self,
+  before: Search,
+  after: Search,
+  is_over: Bool,
+  fits: pure fn(Side<Label, Mark>, Side<Label, Mark>) -> Bool,
+) -> Bool {
+  @is_searched_by(after, fits) and every solution: List<Size> {
+    if @is_solution(solution, fits) {
+      before.has_ahead(solution) == (not is_over and after.has_ahead(solution))
+    }
   }
 }
 
@@ -224,6 +234,21 @@ proof fn Puzzle.something_is_needed(
 
   @shortages_add_up(chosen, @kinds.size)
   prove @pieces.count(piece => piece.kind < @kinds.size) == @pieces.size
+}
+
+proof fn Puzzle.search_can_pick(
+  self,
+  search: Search,
+  needed: [Int],
+  fits: pure fn(Side<Label, Mark>, Side<Label, Mark>) -> Bool,
+) {
+  require @is_searched_by(search, fits), @needs(search.chosen, needed)
+  claim @can_pick(search.open(), needed)
+
+  @something_is_needed(search.chosen, needed, fits)
+  prove every number in search.open() { number < @positions.size } by {
+    @open_is_new(search, number, fits)
+  }
 }
 
 proof fn Puzzle.search_can_start(

@@ -163,16 +163,6 @@ spec fn Puzzle.times_covered(self, open: [Size], slot: Int) -> Int {
 
 spec fn Puzzle.covers(self, number: Size, slot: Int) -> Bool { @slots_of(number).has(slot) }
 
-proof fn Puzzle.supply_covers_a_slot(self, open: [Size], kind: Int) {
-  require kind < @kinds.size, @supply(open, kind) > 0
-  claim any slot in 0..@slots.size { @times_covered(open, slot) > 0 }
-
-  if open.first_where(each => @kind_of(each) == kind) is some(number) {
-    slot = @positions[number].slots[0]
-    prove @times_covered(open, slot) > 0
-  }
-}
-
 proof fn Puzzle.area_grows(self, needed: [Int], start: Int, end: Int) {
   require 0 <= start <= end <= needed.size,
     needed.size == @kinds.size,

@@ -15,8 +15,9 @@ part of orientations
 // that gets farther hasn't shown that the start is what's hard.
 const early_divisor = 4
 
-// The search gets at least this many times the work of each scout, since it keeps its progress.
-const least_search_share = 4
+// For each unit of a scout's work, the search gets this many, and more in later rounds. It's the
+// one that keeps its progress.
+const base_search_share = 4
 
 // A kind's rank is drawn from this many steps for each cell after its first. That's enough for ties
 // to be rare, and single cells always have the lowest rank.
@@ -59,10 +60,11 @@ fn Puzzle.start_search(
 
   // This is enough to place every piece, if none is taken back.
   one_try = @pieces.size.saturating_mul(@positions.size + @slots.size)
-  var search = Search.new(@positions.size), no_scout: Scout? = none, scout: Scout? = none
+  var search = Search.new(@positions.size), trouble = List.filled(@slots.size, u32(0))
   var shallowest = @pieces.size / early_divisor
   proof @search_can_start(search, fits)
   for round in 1..Int.max_value() {
+    invariant trouble.size == @slots.size
     invariant every solution: List<Size> {
       if @is_solution(solution, fits) { search.has_ahead(solution) }
     }
@@ -70,64 +72,85 @@ fn Puzzle.start_search(
     // Scouts get 1, 2, 1, 4, 1, 2, 1, 8… tries, since some answers take many starts and some take a
     // long one. Their share shrinks, so that they add little to a search that has to be long.
     work = one_try.saturating_mul(round & -round)
-    share = least_search_share + round.isqrt()
-    match @work_on(edit search, edit no_scout, work.saturating_mul(share), fits) {
+    share = base_search_share + round.isqrt()
+    match @run_search(edit search, work.saturating_mul(share), fits) {
       :at_solution => break
       :exhausted => return none
       :unfinished(depth) => shallowest = min(shallowest, depth)
     }
 
-    scout = @next_scout(scout, round)
-    var fresh = Search.new(@positions.size)
-    match @work_on(edit fresh, edit scout, work, fits) {
+    var scout = @new_scout(round, trouble), fresh = Search.new(@positions.size)
+    match @run_scout(edit scout, edit fresh, work, fits) {
       :at_solution => return fresh
       :exhausted => return none
       // A scout that gets stuck early, and earlier than any search has, has found what's hard. It
       // has the least left to try, so it takes over.
       :unfinished(depth) => if depth < shallowest { (search, shallowest) = (fresh, depth) }
     }
+
+    trouble = scout.trouble
   }
 
   search
 }
 
+// How much work is left of a turn, and the most pieces that have been placed during it.
+type Budget { work_left: Int, deepest: Int = 0 }
+
+// Pays for a search's next step, or returns false if the turn is over. A step looks at each open
+// position and each slot.
+fn Budget.pay_for_step(edit self, search: Search, slot_count: Size) -> Bool {
+  if @work_left < 0 { return false }
+  @work_left -= search.open().size + slot_count
+  @deepest = max(@deepest, search.chosen.size)
+  true
+}
+
 // Advances a search until it's one step from a solution, or has done about this much work.
-fn Puzzle.work_on(
+fn Puzzle.run_search(
   self,
   edit search: Search,
-  edit scout: Scout?,
+  work: Int,
+  fits: pure fn(Side<Label, Mark>, Side<Label, Mark>) -> Bool,
+) -> Progress {
+  proved require @is_searched_by(search, fits)
+  claim @keeps_solutions(old search, search, result == :exhausted, fits)
+
+  var budget = Budget { work_left: work }
+  while not @is_at_solution(search) {
+    decreases steps_left(search.open_counts)
+    invariant @keeps_solutions(old search, search, false, fits)
+
+    if not budget.pay_for_step(search, @slots.size) { return :unfinished(budget.deepest) }
+    if @advance(edit search, fits) == :exhausted { return :exhausted }
+  }
+
+  :at_solution
+}
+
+// Gives a scout its turn. It picks the positions, and learns where pieces have to be taken back.
+fn Puzzle.run_scout(
+  self,
+  edit scout: Scout,
+  edit search: Search,
   work: Int,
   fits: pure fn(Side<Label, Mark>, Side<Label, Mark>) -> Bool,
 ) -> Progress {
   proved require @is_searched_by(search, fits) and @can_steer(scout)
-  claim @is_searched_by(search, fits)
-    and @can_steer(scout)
-    and (scout is none) == (old scout is none)
-  claim every solution: List<Size> {
-    if @is_solution(solution, fits) {
-      (old search).has_ahead(solution) == (result != :exhausted and search.has_ahead(solution))
-    }
-  }
+  claim @keeps_solutions(old search, search, result == :exhausted, fits) and @can_steer(scout)
 
-  var work_left = work, deepest = 0
+  var budget = Budget { work_left: work }
   while not @is_at_solution(search) {
     decreases steps_left(search.open_counts)
+    invariant @keeps_solutions(old search, search, false, fits) and @can_steer(scout)
 
-    // No solution is passed on the way, so a search can be dropped or kept at any point.
-    invariant every solution: List<Size> {
-      if @is_solution(solution, fits) {
-        search.has_ahead(solution) == (old search).has_ahead(solution)
-      }
-    }
-
-    if work_left < 0 { return :unfinished(deepest) }
-    work_left -= search.open().size + @slots.size
-
-    (depth, last) = (search.chosen.size, search.chosen.last())
-    deepest = max(deepest, depth)
-    if not @advance(edit search, scout, fits) { return :exhausted }
-    if search.chosen.size < depth and last is some(taken_back) and edit scout is some(learner) {
-      learner.blame(@positions[taken_back].slots)
+    if not budget.pay_for_step(search, @slots.size) { return :unfinished(budget.deepest) }
+    needed = @still_needed(search.chosen)
+    proof @search_can_pick(search, needed, fits)
+    match @take_step(edit search, @pick_for_scout(scout, search.open(), needed), needed, fits) {
+      :placed => {}
+      :took_back(number) => scout.blame(@positions[number].slots)
+      :exhausted => return :exhausted
     }
   }
 
@@ -136,17 +159,31 @@ fn Puzzle.work_on(
 
 // Each scout ranks the kinds anew. Large ones tend to come first, since small ones fit in what
 // those leave.
-fn Puzzle.next_scout(self, take previous: Scout?, round: Int) -> Scout {
-  proved require @can_steer(previous)
+fn Puzzle.new_scout(self, round: Int, take trouble: List<u32>) -> Scout {
+  proved require trouble.size == @slots.size
   claim @can_steer(result)
 
   var rng = random.new(round)
   ranks = @kinds.map(kind => rng.below(ranks_per_cell * (kind.cells.size - 1) + 1))
   Scout {
     priorities: @positions.map(position => (ranks[position.kind], rng.below(tie_breakers))),
-    trouble: previous?.trouble else List.filled(@slots.size, u32(0)),
+    trouble,
     seeks_trouble: round % rounds_per_seeker == 0,
   }
+}
+
+// Says which of the open positions a scout tries next, or returns none at a dead end.
+fn Puzzle.pick_for_scout(self, scout: Scout, open: [Size], needed: [Int]) -> Size? {
+  proved require @can_steer(scout) and @can_pick(open, needed)
+  claim @is_safe_pick(result, open, needed)
+
+  choices = try @count_choices(open, needed)
+
+  // This takes longer than the rest of a step, so a search that has to be long goes without it.
+  if not @rooms_might_take(open, choices.needed_slots) { return none }
+
+  goal = choices.goal(needed, scout.hardest_slot(choices.in_slot))
+  open.find_max_by(number => (@positions[number].meets(goal), scout.priorities[number]))
 }
 
 fn Scout.blame(edit self, slots: [Size]) {

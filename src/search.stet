@@ -2,7 +2,7 @@
 //
 // It picks a position, finds the packings that use it, and then those that don't. So none is missed
 // or found twice, whichever it picks. It doesn't recurse, since there may be very many pieces.
-// scouts.stet gets it as far as the first one.
+// picking.stet says which it picks, and scouts.stet gets it as far as the first packing.
 
 part of orientations
 
@@ -62,7 +62,7 @@ fn Puzzle.next_solution(
       }
     }
 
-    if not @advance(edit search, none, fits) { return none }
+    if @advance(edit search, fits) == :exhausted { return none }
   }
 
   spec start = search
@@ -84,35 +84,41 @@ fn Puzzle.is_at_solution(self, search: Search) -> Bool {
   search.chosen.size + 1 >= @pieces.size and not search.open().is_empty()
 }
 
-// Chooses a position, or goes back from a dead end. Returns false if the search is over.
+// What one step of a search did. If it took a piece back, this has the number of that position.
+type Step = placed | took_back(Size) | exhausted
+
+// Takes the next step, when no scout is steering.
 fn Puzzle.advance(
   self,
   edit search: Search,
-  scout: Scout?,
   fits: pure fn(Side<Label, Mark>, Side<Label, Mark>) -> Bool,
-) -> Bool {
-  proved require @is_searched_by(search, fits)
-  proved require not @is_at_solution(search) and @can_steer(scout)
-  claim if result {
-    steps_left(search.open_counts) < steps_left(old search.open_counts)
-  }
-
-  claim @is_searched_by(search, fits)
-  claim every solution: List<Size> {
-    if @is_solution(solution, fits) {
-      (old search).has_ahead(solution) == (result and search.has_ahead(solution))
-    }
-  }
+) -> Step {
+  proved require @is_searched_by(search, fits) and not @is_at_solution(search)
+  claim @keeps_solutions(old search, search, result == :exhausted, fits)
+  claim result == :exhausted or steps_left(search.open_counts) < steps_left(old search.open_counts)
 
   needed = @still_needed(search.chosen)
-  proof @something_is_needed(search.chosen, needed, fits)
-  prove every number in search.open() { number < @positions.size } by {
-    @open_is_new(search, number, fits)
-  }
+  proof @search_can_pick(search, needed, fits)
+  @take_step(edit search, @pick(search.open(), needed), needed, fits)
+}
 
-  if @pick(search.open(), needed, scout) is some(at) {
+// Chooses the open position that was picked. If none was, it goes back from the dead end.
+fn Puzzle.take_step(
+  self,
+  edit search: Search,
+  picked: Size?,
+  needed: [Int],
+  fits: pure fn(Side<Label, Mark>, Side<Label, Mark>) -> Bool,
+) -> Step {
+  proved require @is_searched_by(search, fits) and not @is_at_solution(search)
+  proved require @needs(search.chosen, needed) and @is_safe_pick(picked, search.open(), needed)
+  claim @keeps_solutions(old search, search, result == :exhausted, fits)
+  claim result == :exhausted or steps_left(search.open_counts) < steps_left(old search.open_counts)
+  claim if result is :took_back(number) { number < @positions.size }
+
+  if picked is some(at) {
     @choose(edit search, at, needed, fits)
-    return true
+    return :placed
   }
 
   prove every solution: List<Size> {
@@ -121,9 +127,9 @@ fn Puzzle.advance(
     @dead_end_leads_nowhere(search, needed, solution, fits)
   }
 
-  if search.chosen.is_empty() { return false }
+  last = search.chosen.last() else return :exhausted
   search.go_back()
-  true
+  :took_back(last)
 }
 
 fn Search.open(self) -> [Size] { @order[..@open_counts[@chosen.size]] }
@@ -275,107 +281,4 @@ fn Puzzle.still_needed(self, chosen: [Size]) -> List<Int> {
   for piece in @pieces { needed[piece.kind] += 1 }
   for number in chosen { needed[@positions[number].kind] -= 1 }
   needed
-}
-
-// Says which of the open positions to try next, or returns none if they have too little room for
-// the pieces that are needed.
-fn Puzzle.pick(self, open: [Size], needed: [Int], scout: Scout?) -> Size? {
-  proved require @can_steer(scout)
-  proved require needed.size == @kinds.size and every number in open { number < @positions.size }
-  proved require (every count in needed { count >= 0 }) and any count in needed { count > 0 }
-  claim if result is some(at) { at < open.size } else { not @has_room(open, needed) }
-
-  (of_kind, in_slot) = @count_positions(open)
-  covered_slots: Size = in_slot.count(count => count > 0)
-  var spare_slots = covered_slots
-  prove in_slot == range_list(0, @slots.size).map(each => @times_covered(open, each))
-  for kind, count in needed {
-    invariant spare_slots == @covered(open).size - @area(needed, kind)
-    invariant every each in 0..kind { needed[each] <= of_kind[each] }
-
-    area = i128(count) * @kinds[kind].cells.size
-    proof @area_grows(needed, kind + 1, needed.size)
-    if area > spare_slots or count > of_kind[kind] { return none }
-    spare_slots -= Int(area)
-  }
-
-  // This takes longer than the rest of a step, so a search that has to be long goes without it.
-  if scout is not none and not @rooms_might_take(open, covered_slots - spare_slots) { return none }
-
-  // Dead ends show soonest at the kind or the slot that has the fewest choices. A slot settles
-  // less, the more of them may stay empty.
-  kind = scarcest_kind(of_kind, needed)
-  proof @supply_covers_a_slot(open, kind)
-  slot = if scout is some(guide) { guide.hardest_slot(in_slot) } else { fewest(in_slot) }
-  is_by_kind = (of_kind[kind] - needed[kind]) / (spare_slots + 1) < in_slot[slot]
-  goal: Goal = if is_by_kind { :place(kind) } else { :fill(slot) }
-  if scout is some(guide) {
-    return open.find_max_by(number => (@positions[number].meets(goal), guide.priorities[number]))
-  }
-
-  prove @supply(open, kind) > 0 and @times_covered(open, slot) > 0
-  prove any number in open { @covers(number, slot) }
-  at = open.find_where(number => @positions[number].meets(goal))
-  prove at is not none
-  at
-}
-
-// The next position is to place a piece of some kind, or to fill some slot.
-type Goal = place(Size) | fill(Size)
-
-fn Position.meets(self, goal: Goal) -> Bool {
-  match goal {
-    :place(kind) => @kind == kind
-    :fill(slot) => @slots.has(slot)
-  }
-}
-
-// Of the kinds that are needed, returns the one with the fewest positions to spare.
-fn scarcest_kind(of_kind: [Int], needed: [Int]) -> Size {
-  proved require of_kind.size == needed.size and any count in needed { count > 0 }
-  proved require every kind, count in needed { 0 <= count <= of_kind[kind] < Int.max_value() }
-  claim result < needed.size and needed[result] > 0
-
-  fewest(List.filled_by(needed.size, kind => if needed[kind] > 0 {
-    of_kind[kind] - needed[kind] + 1
-  } else {
-    0
-  }))
-}
-
-// Returns how many of some positions are of each kind, and how many cover each slot.
-fn Puzzle.count_positions(self, numbers: [Size]) -> (List<Int>, List<Int>) {
-  proved require every number in numbers { number < @positions.size }
-  claim result.0.size == @kinds.size and result.1.size == @slots.size
-  claim every kind, count in result.0 { count == @supply(numbers, kind) }
-  claim every slot, count in result.1 { count == @times_covered(numbers, slot) }
-
-  var of_kind = List.filled(@kinds.size, 0), in_slot = List.filled(@slots.size, 0)
-  for done, number in numbers {
-    invariant every kind, count in of_kind { count == @supply(numbers[..done], kind) }
-    invariant every slot, count in in_slot { count == @times_covered(numbers[..done], slot) }
-
-    position = @positions[number]
-    of_kind[position.kind] += 1
-    spec before = in_slot
-    for cell, slot in position.slots {
-      invariant every each, count in in_slot {
-        count == before[each] + Int(any i in 0..cell { position.slots[i] == each })
-      }
-
-      in_slot[slot] += 1
-    }
-  }
-
-  (of_kind, in_slot)
-}
-
-// Returns where the least count is, apart from zeros.
-fn fewest(counts: [Int]) -> Size {
-  proved require not counts.is_empty()
-  claim result < counts.size
-  claim if (any count in counts { 0 < count < Int.max_value() }) { counts[result] > 0 }
-
-  counts.find_min_by(count => if count > 0 { count } else { Int.max_value() })
-    else panic("a piece is needed, and it has a position")
 }
