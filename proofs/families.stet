@@ -171,6 +171,12 @@ spec fn Families.remembers(self, listed: [List<Size>]) -> Bool {
     }
 }
 
+// These are the families of the listed solutions.
+spec fn Families.are_of(self, puzzle: Puzzle<Label, Mark>, listed: [List<Size>]) -> Bool {
+  (every symmetry in @symmetries { puzzle.stays_in_range(symmetry) })
+    and (@symmetries.is_empty() or (@images.is_for(puzzle) and @remembers(listed)))
+}
+
 proof fn Families.new_ids_keep_keys(self, earlier: Families<Label, Mark>, listed: [List<Size>]) {
   require earlier.remembers(listed), identical(@keys, earlier.keys), @images.extends(earlier.images)
   claim @remembers(listed)

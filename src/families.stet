@@ -2,60 +2,23 @@
 
 part of orientations
 
-// Returns the positions of each packing that none of the symmetries takes onto an earlier one.
-fn Puzzle.solutions(
-  self,
-  symmetries: [Pose],
-  fits: pure fn(Side<Label, Mark>, Side<Label, Mark>) -> Bool,
-  limit: Int?,
-) -> List<List<Size>> {
-  proved require not @pieces.is_empty() and @has_no_repeats()
-  proved require every symmetry in symmetries { @stays_in_range(symmetry) }
-  claim @lists_families(result, symmetries, limit != result.size, fits)
-  claim if limit is some(most) and most >= 0 { result.size <= most }
-
-  var search = @start_search(fits) else return []
-  var families = Families<Label, Mark> {}
-  if not symmetries.is_empty() { families.images.forms = Forms.new(self) }
-  var found = List<List<Size>>()
-  while limit != found.size {
-    decreases steps_left(search.open_counts)
-    invariant @is_searched_by(search, fits) and @has_listed(found, search, symmetries, fits)
-    invariant symmetries.is_empty() or (families.images.is_for(self) and families.remembers(found))
-    invariant if limit is some(most) and most >= 0 { found.size <= most }
-
-    next = @next_solution(edit search, fits) else break
-    prove have_same_items(next, next)
-    prove every each in found {
-      not have_same_items(each, next) and not have_same_items(next, each)
-    }
-
-    is_repeat =
-      not symmetries.is_empty() and not families.add(self, next, symmetries, proof_only(found))
-    prove is_repeat == any each in found { @is_like(next, each, symmetries) }
-    prove every solution: List<Size> {
-      every each in found {
-        every symmetry in symmetries {
-          if have_same_items(solution, next) and @takes(symmetry, next, each) {
-            @takes(symmetry, solution, each)
-          }
-        }
-      }
-    } by {
-      @order_is_ignored(symmetry, solution, next, each)
-    }
-
-    if not is_repeat { found.push(next) }
-  }
-
-  found
-}
-
 // The tests may accept a packing and refuse its image, and a mirror may take one piece onto
 // another. So no family's packing can be chosen in advance, and the listed ones' keys are kept.
 type Families<Label: Key + Copy + Owned, Mark: Key + Copy + Owned> {
+  // The container's symmetries, apart from the identity.
+  symmetries: List<Pose>,
   keys: Set<List<Size>> = Set(),
   images: Images<Label, Mark> = Images {},
+}
+
+fn Families.new(puzzle: Puzzle<Label, Mark>, symmetries: [Pose]) -> Families<Label, Mark> {
+  proved require puzzle.has_no_repeats()
+  proved require every symmetry in symmetries { puzzle.stays_in_range(symmetry) }
+  claim result.symmetries == symmetries and result.are_of(puzzle, [])
+
+  // With no symmetries, each packing is a family by itself, and nothing has to be kept.
+  if symmetries.is_empty() { return Families { symmetries: [] } }
+  Families { symmetries: copy symmetries, images: Images { forms: Forms.new(puzzle) } }
 }
 
 // Adds a packing and returns true, unless a symmetry takes it onto one that's already listed.
@@ -63,23 +26,23 @@ fn Families.add(
   edit self,
   puzzle: Puzzle<Label, Mark>,
   solution: List<Size>,
-  symmetries: [Pose],
   listed: ProofOnly<List<List<Size>>>,
 ) -> Bool {
-  proved require @images.is_for(puzzle) and @remembers(listed)
-  proved require every symmetry in symmetries { puzzle.stays_in_range(symmetry) }
+  proved require @are_of(puzzle, listed)
   proved require solution.all_distinct(number => number)
     and every number in solution { number < puzzle.positions.size }
-  claim result != any symmetry in symmetries {
+  claim result != any symmetry in @symmetries {
     any each in listed { puzzle.takes(symmetry, solution, each) }
   }
 
-  claim @images.is_for(puzzle)
-  claim if result { @remembers(listed + [solution]) } else { @remembers(listed) }
+  claim @symmetries == old @symmetries
+  claim if result { @are_of(puzzle, listed + [solution]) } else { @are_of(puzzle, listed) }
 
-  for done, symmetry in symmetries {
+  if @symmetries.is_empty() { return true }
+  for done, symmetry in @symmetries {
+    invariant @images.is_for(puzzle) and @remembers(listed)
     invariant every i in 0..done {
-      every each in listed { not puzzle.takes(symmetries[i], solution, each) }
+      every each in listed { not puzzle.takes(@symmetries[i], solution, each) }
     }
 
     spec earlier = self

@@ -191,6 +191,53 @@ fn Shape.search_packings(
   packings
 }
 
+// Returns the positions of each packing that none of the symmetries takes onto an earlier one. With
+// no symmetries, that's every packing.
+fn Puzzle.solutions(
+  self,
+  symmetries: [Pose],
+  fits: pure fn(Side<Label, Mark>, Side<Label, Mark>) -> Bool,
+  limit: Int?,
+) -> List<List<Size>> {
+  proved require not @pieces.is_empty() and @has_no_repeats()
+  proved require every symmetry in symmetries { @stays_in_range(symmetry) }
+  claim @lists_families(result, symmetries, limit != result.size, fits)
+  claim if limit is some(most) and most >= 0 { result.size <= most }
+
+  var search = @start_search(fits) else return []
+  var families = Families.new(self, symmetries), found = List<List<Size>>()
+  while limit != found.size {
+    decreases steps_left(search.open_counts)
+    invariant @is_searched_by(search, fits) and @has_listed(found, search, symmetries, fits)
+    invariant families.symmetries == symmetries and families.are_of(self, found)
+    invariant if limit is some(most) and most >= 0 { found.size <= most }
+
+    next = @next_solution(edit search, fits) else break
+    prove have_same_items(next, next)
+    prove every each in found {
+      not have_same_items(each, next) and not have_same_items(next, each)
+    }
+
+    is_first = families.add(self, next, proof_only(found))
+    prove is_first != any each in found { @is_like(next, each, symmetries) }
+    prove every solution: List<Size> {
+      every each in found {
+        every symmetry in symmetries {
+          if have_same_items(solution, next) and @takes(symmetry, next, each) {
+            @takes(symmetry, solution, each)
+          }
+        }
+      }
+    } by {
+      @order_is_ignored(symmetry, solution, next, each)
+    }
+
+    if is_first { found.push(next) }
+  }
+
+  found
+}
+
 fn Shape.other_symmetries(self, moves: Moves) -> List<Pose> {
   proved require not @cells.is_empty()
   claim @has_other_symmetries(result, moves) and every pose in result { @lands_on(self, pose) }
