@@ -41,9 +41,6 @@ proof fn Shape.is_shifted_to_its_corner(self) {
   claim @oriented(Turn.identity()).moves_onto(self, Pose { shift: @corner() })
 }
 
-// The low corner of the shape's bounds.
-spec fn Shape.corner(self) -> Point { origin.minus(@pose_at_origin(Turn.identity()).shift) }
-
 // If two shapes have an orientation in common, an allowed pose makes them identical.
 proof fn Shape.shared_orientation_gives_pose(
   self,

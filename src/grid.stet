@@ -79,6 +79,24 @@ pub fn Point.along(self, direction: Face) -> Coordinate {
   }
 }
 
+// Unlike `plus`, this is exact, so it can't overflow.
+spec fn is_sum(sum: Point, a: Point, b: Point) -> Bool {
+  sum.x == a.x + b.x and sum.y == a.y + b.y and sum.z == a.z + b.z
+}
+
+spec fn Point.is_within(self, distance: Int) -> Bool {
+  -distance <= @x <= distance and -distance <= @y <= distance and -distance <= @z <= distance
+}
+
+// Squares lie in the plane z = 0, and meet only at their four edges.
+pub type Grid = squares | cubes
+
+fn Grid.meets_at(self, face: Face) -> Bool { self == :cubes or face.axis != :z }
+
+spec fn are_neighbors(from: Point, to: Point, face: Face, grid: Grid) -> Bool {
+  is_sum(to, from, face.step()) and (grid == :cubes or from.z == to.z)
+}
+
 // A step is one cell along the face's axis, in the direction that its row gives.
 claim every face: Face {
   length = if face.is_positive { 1 } else { -1 }

@@ -2,9 +2,6 @@
 
 part of orientations
 
-// Squares lie in the plane z = 0, and meet only at their four edges.
-pub type Grid = squares | cubes
-
 // The allowed turns. Any shift is allowed too.
 pub type Moves { pub readonly grid: Grid, pub readonly turns: List<Turn> }
   // The identity is first, and no turn is listed twice.

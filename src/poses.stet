@@ -101,10 +101,6 @@ pub spec fn Pose.takes(self, from: Point, to: Point) -> Bool {
   is_sum(to, @turn.point(from), @shift)
 }
 
-spec fn is_sum(sum: Point, a: Point, b: Point) -> Bool {
-  sum.x == a.x + b.x and sum.y == a.y + b.y and sum.z == a.z + b.z
-}
-
 spec fn Shape.stays_in_range(self, pose: Pose) -> Bool {
   back = Point { x: -pose.shift.x, y: -pose.shift.y, z: -pose.shift.z }
   every cell in @cells { is_near(pose.turn.point(cell.at), back) }

@@ -179,6 +179,8 @@ fn Cell.bounds_of(cells: [Cell<Label, Mark>]) -> Bounds? {
   Bounds { low, high }
 }
 
+fn Shape.is_flat(self) -> Bool { @cells.all(cell => cell.at.z == 0) }
+
 fn is_in_range(point: Point) -> Bool {
   point.x.abs() <= max_distance and point.y.abs() <= max_distance and point.z.abs() <= max_distance
 }
@@ -187,6 +189,10 @@ spec fn is_near(a: Point, b: Point) -> Bool {
   -max_distance <= a.x - b.x <= max_distance
     and -max_distance <= a.y - b.y <= max_distance
     and -max_distance <= a.z - b.z <= max_distance
+}
+
+spec fn Shape.is_within(self, distance: Int) -> Bool {
+  every cell in @cells { cell.at.is_within(distance) }
 }
 
 spec fn Shape.can_have(cells: [Cell<Label, Mark>]) -> Bool {

@@ -67,8 +67,6 @@ fn Shape.bare_sides(self, face: Face) -> List<Side<Label, Mark>> {
   @cells.filter_map(cell => if @has(cell.at.plus(face.step())) { none } else { cell.side(face) })
 }
 
-fn Grid.meets_at(self, face: Face) -> Bool { self == :cubes or face.axis != :z }
-
 // Returns the shifts that press a moving side against a fixed one, apart from those that overlap or
 // that make a contact which doesn't fit.
 fn Shape.fitting_shifts(
