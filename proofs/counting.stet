@@ -72,18 +72,3 @@ spec fn Shape.turns_like(self, turn: Turn, moves: Moves) -> [Turn] {
 }
 
 proof fn turns_associate(a: Turn, b: Turn, c: Turn) { claim a.then(b).then(c) == a.then(b.then(c)) }
-
-proof fn counts_add<T: Exact>(
-  items: [T],
-  left: fn(T) -> Bool,
-  right: fn(T) -> Bool,
-  either: fn(T) -> Bool,
-) {
-  require every item in items { Int(either(item)) == Int(left(item)) + Int(right(item)) }
-  claim items.count(either) == items.count(left) + items.count(right)
-}
-
-proof fn filter_stays_distinct(turns: [Turn], keep: fn(Turn) -> Bool) {
-  require turns.all_distinct(turn => turn)
-  claim turns.filter(keep).all_distinct(turn => turn)
-}

@@ -205,27 +205,6 @@ proof fn Puzzle.one_solution_is_alike(
   at_most_one(found, each => container.are_alike(placed, @layout(each), compared_by))
 }
 
-proof fn at_most_one<T: Exact>(items: [T], matches: fn(T) -> Bool) {
-  require every j in 0..items.size {
-    every i in 0..j { not (matches(items[i]) and matches(items[j])) }
-  }
-
-  claim items.count(matches) <= 1
-}
-
-proof fn counts_pair_up<A: Exact, B: Exact>(
-  a: [A],
-  in_a: fn(A) -> Bool,
-  b: [B],
-  in_b: fn(B) -> Bool,
-) {
-  require a.size == b.size, every i in 0..a.size { in_a(a[i]) == in_b(b[i]) }
-  decreases a.size
-  claim a.count(in_a) == b.count(in_b)
-
-  if not a.is_empty() { counts_pair_up(a[..a.size - 1], in_a, b[..a.size - 1], in_b) }
-}
-
 proof fn Puzzle.one_packing_is_alike(
   self,
   placed: [Shape<Label, Mark>],

@@ -110,34 +110,6 @@ proof fn Puzzle.compatible_share_no_slot(
   @slots_decide(a, b, fits)
 }
 
-// A list with no repeats has no more matches than one that has all its items.
-proof fn subset_counts_less(some_of: [Size], all: [Size], matches: fn(Size) -> Bool) {
-  require some_of.all_distinct(number => number), every number in some_of { all.has(number) }
-  claim some_of.count(matches) <= all.count(matches)
-
-  pigeonhole(some_of.filter(matches), number => number, all.filter(matches))
-}
-
-// Parts that share nothing are together no larger than a whole that holds them.
-proof fn parts_fit<T: Exact>(parts: [[T]], whole: [T]) {
-  require every each in parts {
-    each.all_distinct(item => item) and every item in each { whole.has(item) }
-  }
-
-  require every j in 0..parts.size {
-    every i in 0..j {
-      every item in parts[i] { not parts[j].has(item) }
-    }
-  }
-
-  decreases parts.size
-  claim parts.sum(each => each.size) <= whole.size
-
-  last = parts.last() else return
-  parts_fit(parts[..parts.size - 1], whole.filter(item => not last.has(item)))
-  pigeonhole(last, item => item, whole.filter(item => last.has(item)))
-}
-
 // The open positions are enough for each kind, and cover enough slots for all that's needed.
 spec fn Puzzle.has_room(self, open: [Size], needed: [Int]) -> Bool {
   (every kind, count in needed { count <= @supply(open, kind) })
