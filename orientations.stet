@@ -10,7 +10,7 @@ part src/grid, src/turns, src/moves, src/cells, src/shapes, src/poses, src/symme
 part src/in_place, src/canonical, src/laws, src/corners, src/contacts, src/surfaces
 part src/placements, src/positions, src/puzzles, src/search, src/picking, src/scouts, src/rooms
 part src/families, src/images, src/packings, src/packing_rules
-part proofs/lists, proofs/poses, proofs/counting, proofs/ordering, proofs/placements, proofs/range
-part proofs/positions, proofs/moving, proofs/puzzles, proofs/solutions, proofs/search
-part proofs/picking, proofs/rooms, proofs/families, proofs/packings, proofs/likeness
-part proofs/images, proofs/in_place
+part proofs/lists, proofs/moving, proofs/orienting, proofs/counting, proofs/ordering
+part proofs/in_place, proofs/placements, proofs/range, proofs/positions, proofs/puzzles
+part proofs/solutions, proofs/search, proofs/picking, proofs/rooms, proofs/families, proofs/images
+part proofs/packings, proofs/likeness

@@ -70,5 +70,3 @@ spec fn Shape.turns_like(self, turn: Turn, moves: Moves) -> [Turn] {
 
   moves.turns.filter(other => @oriented(other) == @oriented(turn))
 }
-
-proof fn turns_associate(a: Turn, b: Turn, c: Turn) { claim a.then(b).then(c) == a.then(b.then(c)) }

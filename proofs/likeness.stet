@@ -53,23 +53,6 @@ proof fn Puzzle.like_is_alike(
   prove have_same_items(a, b) == have_same_items(@layout(a), @layout(b))
 }
 
-// Undoing one pose and doing the other takes the first result to the second.
-proof fn Shape.moves_across(
-  self,
-  a: Shape<Label, Mark>,
-  to_a: Pose,
-  b: Shape<Label, Mark>,
-  to_b: Pose,
-  across: Pose,
-) {
-  require to_a.shift.is_within(2 * max_distance), to_b.shift.is_within(2 * max_distance)
-  require @lands_on(a, to_a), @lands_on(b, to_b), across == to_a.inverse().then(to_b)
-  claim a.lands_on(b, across)
-
-  @moves_back(a, to_a)
-  a.moves_on(self, b, to_a.inverse(), to_b)
-}
-
 proof fn Shape.images_are_alike(
   self,
   start: [Shape<Label, Mark>],

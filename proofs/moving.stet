@@ -1,6 +1,22 @@
-// Moving one shape onto another can be undone and chained.
+// Lemmas about any turn or pose: moving one shape onto another can be undone and chained. Those
+// that speak of an orientation or the origin are in orienting.stet.
 
 part of orientations
+
+proof fn turns_associate(a: Turn, b: Turn, c: Turn) { claim a.then(b).then(c) == a.then(b.then(c)) }
+
+proof fn Marks.turns_compose(self, first: Turn, second: Turn) {
+  claim @turned(first).turned(second) == @turned(first.then(second))
+
+  prove every face: Face { @turned(first).on(face) == @on(first.source_of(face)) }
+  prove every face: Face {
+    first.then(second).source_of(face) == first.source_of(second.source_of(face))
+  }
+}
+
+proof fn Marks.turned_from_source(self, turn: Turn, face: Face) {
+  claim @turned(turn).on(face) == @on(turn.source_of(face))
+}
 
 proof fn Shape.stays_put(self) { claim @moves_onto(self, Pose {}) }
 
@@ -9,6 +25,35 @@ proof fn Shape.pose_decides_result(self, a: Shape<Label, Mark>, b: Shape<Label, 
   claim a == b
 
   same_members_sorted(a.cells, b.cells, (first, second) => first.at < second.at)
+}
+
+proof fn Shape.result_decides_start(
+  self,
+  other: Shape<Label, Mark>,
+  moved: Shape<Label, Mark>,
+  pose: Pose,
+) {
+  require @moves_onto(moved, pose), other.moves_onto(moved, pose)
+  claim self == other
+
+  if moved.cells.is_empty() { return }
+
+  @moves_back(moved, pose)
+  moved.pose_decides_result(self, other, pose.inverse())
+}
+
+// After a given turn, only one shift puts a shape onto another.
+proof fn Shape.turn_decides_shift(self, other: Shape<Label, Mark>, a: Pose, b: Pose) {
+  require not @cells.is_empty(), a.turn == b.turn, @moves_onto(other, a), @moves_onto(other, b)
+  claim a == b
+
+  back = other.pose_at_origin(Turn.identity())
+  target = other.oriented(Turn.identity())
+  prove any to in other.cells { @cells[0].moves_onto(to, a) }
+  prove any to in other.cells { @cells[0].moves_onto(to, b) }
+  @poses_compose(other, target, a, back, a.then(back))
+  @poses_compose(other, target, b, back, b.then(back))
+  @one_place_at_origin(target, target, a.then(back), b.then(back))
 }
 
 proof fn Shape.moving_limits_shift(self, moved: Shape<Label, Mark>, pose: Pose) {
@@ -34,6 +79,34 @@ proof fn Shape.moves_back(self, moved: Shape<Label, Mark>, pose: Pose) {
   }
 }
 
+proof fn Shape.poses_compose(
+  self,
+  middle: Shape<Label, Mark>,
+  end: Shape<Label, Mark>,
+  first: Pose,
+  second: Pose,
+  both: Pose,
+) {
+  require @moves_onto(middle, first), middle.moves_onto(end, second)
+  require both.turn == first.turn.then(second.turn)
+  require is_sum(both.shift, second.turn.point(first.shift), second.shift)
+  claim @moves_onto(end, both)
+
+  prove every cell in @cells {
+    cell.marks.turned(first.turn).turned(second.turn) == cell.marks.turned(both.turn)
+  } by {
+    cell.marks.turns_compose(first.turn, second.turn)
+  }
+
+  prove every a in @cells {
+    every b in middle.cells {
+      every c in end.cells {
+        if a.moves_onto(b, first) and b.moves_onto(c, second) { a.moves_onto(c, both) }
+      }
+    }
+  }
+}
+
 proof fn Shape.moves_on(
   self,
   middle: Shape<Label, Mark>,
@@ -46,6 +119,23 @@ proof fn Shape.moves_on(
   claim @moves_onto(end, first.then(second))
 
   @poses_compose(middle, end, first, second, first.then(second))
+}
+
+// Undoing one pose and doing the other takes the first result to the second.
+proof fn Shape.moves_across(
+  self,
+  a: Shape<Label, Mark>,
+  to_a: Pose,
+  b: Shape<Label, Mark>,
+  to_b: Pose,
+  across: Pose,
+) {
+  require to_a.shift.is_within(2 * max_distance), to_b.shift.is_within(2 * max_distance)
+  require @lands_on(a, to_a), @lands_on(b, to_b), across == to_a.inverse().then(to_b)
+  claim a.lands_on(b, across)
+
+  @moves_back(a, to_a)
+  a.moves_on(self, b, to_a.inverse(), to_b)
 }
 
 // Shapes that an allowed pose makes identical can become the same shapes.
@@ -82,21 +172,6 @@ proof fn Shape.reaches_through(
   }
 }
 
-proof fn Shape.result_decides_start(
-  self,
-  other: Shape<Label, Mark>,
-  moved: Shape<Label, Mark>,
-  pose: Pose,
-) {
-  require @moves_onto(moved, pose), other.moves_onto(moved, pose)
-  claim self == other
-
-  if moved.cells.is_empty() { return }
-
-  @moves_back(moved, pose)
-  moved.pose_decides_result(self, other, pose.inverse())
-}
-
 // If allowed poses take two shapes to the same place, one can become the other.
 proof fn Shape.meeting_joins(
   self,
@@ -113,13 +188,4 @@ proof fn Shape.meeting_joins(
   other.stays_put()
   other.moving_keeps_reach(placed, theirs, other, moves)
   @moving_keeps_reach(placed, ours, other, moves)
-}
-
-proof fn Shape.is_already_oriented(self) {
-  require @is_at_origin()
-  claim @oriented(Turn.identity()) == self
-
-  if @cells.is_empty() { return }
-  @stays_put()
-  @one_place_at_origin(self, @oriented(Turn.identity()), Pose {}, @pose_at_origin(Turn.identity()))
 }

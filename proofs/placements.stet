@@ -114,46 +114,6 @@ proof fn Shape.meets_once_moved(
   prove if @meets_after(piece, pose, grid, fits) { @meets(placed, grid, fits) }
 }
 
-proof fn Shape.orientation_and_corner_decide(
-  self,
-  placed: Shape<Label, Mark>,
-  pose: Pose,
-  corner: Point,
-) {
-  require not @cells.is_empty(), is_sum(pose.shift, @pose_at_origin(pose.turn).shift, corner)
-  claim @moves_onto(placed, pose)
-    == (placed.oriented(Turn.identity()) == @oriented(pose.turn) and placed.corner() == corner)
-
-  if @moves_onto(placed, pose) {
-    @moving_keeps_orientations(placed, pose, Turn.identity())
-    prove any to in placed.cells { @cells[0].moves_onto(to, pose) }
-    back = placed.pose_at_origin(Turn.identity())
-    target = @oriented(pose.turn)
-    @poses_compose(placed, target, pose, back, pose.then(back))
-    @one_place_at_origin(target, target, pose.then(back), @pose_at_origin(pose.turn))
-  }
-
-  if placed.oriented(Turn.identity()) == @oriented(pose.turn) and placed.corner() == corner {
-    @same_orientation_gives_pose(placed, pose)
-  }
-}
-
-proof fn Shape.can_become_its_orientations(self, other: Shape<Label, Mark>, moves: Moves) {
-  claim @can_become(other, moves)
-    == moves.turns.any(turn => @oriented(turn) == other.oriented(Turn.identity()))
-
-  target = other.oriented(Turn.identity())
-  prove every pose: Pose {
-    if @moves_onto(other, pose) { @oriented(pose.turn) == target }
-  } by {
-    @moving_keeps_orientations(other, pose, Turn.identity())
-  }
-
-  if moves.turns.first_where(each => @oriented(each) == target) is some(turn) {
-    @shared_orientation_gives_pose(other, turn, Turn.identity(), moves)
-  }
-}
-
 spec fn Shape.has_surface(self, sides: [Side<Label, Mark>], grid: Grid) -> Bool {
   (every side in sides {
     grid.meets_at(side.face) and any cell in @cells { side == cell.side(side.face) }

@@ -226,10 +226,6 @@ proof fn Puzzle.moved_cell_is_in_slot(self, position: Position, i: Size, cell: C
   }
 }
 
-proof fn Marks.turned_from_source(self, turn: Turn, face: Face) {
-  claim @turned(turn).on(face) == @on(turn.source_of(face))
-}
-
 spec fn Puzzle.has_cell(self, position: Position, i: Int, cell: Cell<Label, Mark>) -> Bool {
   opaque
   @positions.has(position)

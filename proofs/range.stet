@@ -83,8 +83,3 @@ proof fn Shape.orienting_keeps_meeting(
     @meets_after(piece, pose, grid, fits)
   }
 }
-
-proof fn Shape.orienting_keeps_range(self, pose: Pose, corner: Point) {
-  require is_sum(pose.shift, @pose_at_origin(pose.turn).shift, corner)
-  claim @stays_in_range(pose) == @oriented(pose.turn).stays_in_range(Pose { shift: corner })
-}

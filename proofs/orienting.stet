@@ -1,4 +1,4 @@
-// Lemmas that tie `oriented` to what poses do.
+// Lemmas about orientations: they tie `oriented`, the origin and a shape's corner to what poses do.
 
 part of orientations
 
@@ -18,6 +18,15 @@ proof fn Shape.moving_keeps_orientations(self, moved: Shape<Label, Mark>, pose: 
     pose.then(second),
     @pose_at_origin(both),
   )
+}
+
+proof fn Shape.is_already_oriented(self) {
+  require @is_at_origin()
+  claim @oriented(Turn.identity()) == self
+
+  if @cells.is_empty() { return }
+  @stays_put()
+  @one_place_at_origin(self, @oriented(Turn.identity()), Pose {}, @pose_at_origin(Turn.identity()))
 }
 
 // If a shape can be oriented like another, a further shift makes them identical.
@@ -41,6 +50,35 @@ proof fn Shape.is_shifted_to_its_corner(self) {
   claim @oriented(Turn.identity()).moves_onto(self, Pose { shift: @corner() })
 }
 
+proof fn Shape.orientation_and_corner_decide(
+  self,
+  placed: Shape<Label, Mark>,
+  pose: Pose,
+  corner: Point,
+) {
+  require not @cells.is_empty(), is_sum(pose.shift, @pose_at_origin(pose.turn).shift, corner)
+  claim @moves_onto(placed, pose)
+    == (placed.oriented(Turn.identity()) == @oriented(pose.turn) and placed.corner() == corner)
+
+  if @moves_onto(placed, pose) {
+    @moving_keeps_orientations(placed, pose, Turn.identity())
+    prove any to in placed.cells { @cells[0].moves_onto(to, pose) }
+    back = placed.pose_at_origin(Turn.identity())
+    target = @oriented(pose.turn)
+    @poses_compose(placed, target, pose, back, pose.then(back))
+    @one_place_at_origin(target, target, pose.then(back), @pose_at_origin(pose.turn))
+  }
+
+  if placed.oriented(Turn.identity()) == @oriented(pose.turn) and placed.corner() == corner {
+    @same_orientation_gives_pose(placed, pose)
+  }
+}
+
+proof fn Shape.orienting_keeps_range(self, pose: Pose, corner: Point) {
+  require is_sum(pose.shift, @pose_at_origin(pose.turn).shift, corner)
+  claim @stays_in_range(pose) == @oriented(pose.turn).stays_in_range(Pose { shift: corner })
+}
+
 // If two shapes have an orientation in common, an allowed pose makes them identical.
 proof fn Shape.shared_orientation_gives_pose(
   self,
@@ -60,40 +98,19 @@ proof fn Shape.shared_orientation_gives_pose(
   @same_orientation_gives_pose(other, Pose { turn, shift })
 }
 
-proof fn Shape.poses_compose(
-  self,
-  middle: Shape<Label, Mark>,
-  end: Shape<Label, Mark>,
-  first: Pose,
-  second: Pose,
-  both: Pose,
-) {
-  require @moves_onto(middle, first), middle.moves_onto(end, second)
-  require both.turn == first.turn.then(second.turn)
-  require is_sum(both.shift, second.turn.point(first.shift), second.shift)
-  claim @moves_onto(end, both)
+proof fn Shape.can_become_its_orientations(self, other: Shape<Label, Mark>, moves: Moves) {
+  claim @can_become(other, moves)
+    == moves.turns.any(turn => @oriented(turn) == other.oriented(Turn.identity()))
 
-  prove every cell in @cells {
-    cell.marks.turned(first.turn).turned(second.turn) == cell.marks.turned(both.turn)
+  target = other.oriented(Turn.identity())
+  prove every pose: Pose {
+    if @moves_onto(other, pose) { @oriented(pose.turn) == target }
   } by {
-    cell.marks.turns_compose(first.turn, second.turn)
+    @moving_keeps_orientations(other, pose, Turn.identity())
   }
 
-  prove every a in @cells {
-    every b in middle.cells {
-      every c in end.cells {
-        if a.moves_onto(b, first) and b.moves_onto(c, second) { a.moves_onto(c, both) }
-      }
-    }
-  }
-}
-
-proof fn Marks.turns_compose(self, first: Turn, second: Turn) {
-  claim @turned(first).turned(second) == @turned(first.then(second))
-
-  prove every face: Face { @turned(first).on(face) == @on(first.source_of(face)) }
-  prove every face: Face {
-    first.then(second).source_of(face) == first.source_of(second.source_of(face))
+  if moves.turns.first_where(each => @oriented(each) == target) is some(turn) {
+    @shared_orientation_gives_pose(other, turn, Turn.identity(), moves)
   }
 }
 
@@ -138,18 +155,4 @@ proof fn Shape.shift_to_origin_is_least(
   }
 
   prove any to in a.cells { @cells[0].moves_onto(to, to_a) }
-}
-
-// After a given turn, only one shift puts a shape onto another.
-proof fn Shape.turn_decides_shift(self, other: Shape<Label, Mark>, a: Pose, b: Pose) {
-  require not @cells.is_empty(), a.turn == b.turn, @moves_onto(other, a), @moves_onto(other, b)
-  claim a == b
-
-  back = other.pose_at_origin(Turn.identity())
-  target = other.oriented(Turn.identity())
-  prove any to in other.cells { @cells[0].moves_onto(to, a) }
-  prove any to in other.cells { @cells[0].moves_onto(to, b) }
-  @poses_compose(other, target, a, back, a.then(back))
-  @poses_compose(other, target, b, back, b.then(back))
-  @one_place_at_origin(target, target, a.then(back), b.then(back))
 }
