@@ -82,26 +82,7 @@ proof fn Puzzle.image_has_place(self, number: Size, symmetry: Pose) {
   kind.moving_limits_shift(placed, position.pose)
   placed.moving_limits_shift(image, symmetry)
   kind.moves_on(placed, image, position.pose, symmetry)
-  kind.pose_decides_corner(image, pose)
-}
-
-proof fn Shape.pose_decides_corner(self, moved: Shape<Label, Mark>, pose: Pose) {
-  require not @cells.is_empty(), @moves_onto(moved, pose)
-  claim moved.oriented(Turn.identity()) == @oriented(pose.turn)
-  claim is_sum(pose.shift, @pose_at_origin(pose.turn).shift, moved.corner())
-
-  @moving_keeps_orientations(moved, pose, Turn.identity())
-  shift = @pose_at_origin(pose.turn).shift.minus(moved.pose_at_origin(Turn.identity()).shift)
-  @same_orientation_gives_pose(moved, Pose { turn: pose.turn, shift })
-  @turn_decides_shift(moved, pose, Pose { turn: pose.turn, shift })
-}
-
-proof fn Shape.form_and_corner_decide(self, other: Shape<Label, Mark>) {
-  require @oriented(Turn.identity()) == other.oriented(Turn.identity()), @corner() == other.corner()
-  claim self == other
-
-  other.is_shifted_to_its_corner()
-  @oriented(Turn.identity()).pose_decides_result(self, other, Pose { shift: @corner() })
+  kind.orientation_and_corner_decide(image, pose)
 }
 
 spec fn Images.extends(self, earlier: Images<Label, Mark>) -> Bool {
@@ -141,7 +122,13 @@ proof fn Images.ids_decide(
   claim if is_same_id { ours == theirs }
   claim if ours == theirs and @stand_ins.by_shape.has(ours.oriented(Turn.identity())) { is_same_id }
 
-  if is_same_id { ours.form_and_corner_decide(theirs) }
+  if is_same_id {
+    prove ours.oriented(Turn.identity()) == theirs.oriented(Turn.identity())
+      and ours.corner() == theirs.corner()
+    ours.orientation_and_corner_decide(theirs, Pose {})
+    ours.stays_put()
+    ours.pose_decides_result(ours, theirs, Pose {})
+  }
 }
 
 // A symmetry takes no two positions to the same shape.

@@ -50,17 +50,14 @@ proof fn Shape.is_shifted_to_its_corner(self) {
   claim @oriented(Turn.identity()).moves_onto(self, Pose { shift: @corner() })
 }
 
-proof fn Shape.orientation_and_corner_decide(
-  self,
-  placed: Shape<Label, Mark>,
-  pose: Pose,
-  corner: Point,
-) {
-  require not @cells.is_empty(), is_sum(pose.shift, @pose_at_origin(pose.turn).shift, corner)
-  claim @moves_onto(placed, pose)
-    == (placed.oriented(Turn.identity()) == @oriented(pose.turn) and placed.corner() == corner)
+// A pose takes this shape onto just the one that has the pose's orientation and corner.
+proof fn Shape.orientation_and_corner_decide(self, placed: Shape<Label, Mark>, pose: Pose) {
+  spec is_alike = placed.oriented(Turn.identity()) == @oriented(pose.turn)
+  spec is_at_corner = is_sum(pose.shift, @pose_at_origin(pose.turn).shift, placed.corner())
+  claim if is_alike and is_at_corner { @moves_onto(placed, pose) }
+  claim if @moves_onto(placed, pose) and not @cells.is_empty() { is_alike and is_at_corner }
 
-  if @moves_onto(placed, pose) {
+  if @moves_onto(placed, pose) and not @cells.is_empty() {
     @moving_keeps_orientations(placed, pose, Turn.identity())
     prove any to in placed.cells { @cells[0].moves_onto(to, pose) }
     back = placed.pose_at_origin(Turn.identity())
@@ -69,9 +66,7 @@ proof fn Shape.orientation_and_corner_decide(
     @one_place_at_origin(target, target, pose.then(back), @pose_at_origin(pose.turn))
   }
 
-  if placed.oriented(Turn.identity()) == @oriented(pose.turn) and placed.corner() == corner {
-    @same_orientation_gives_pose(placed, pose)
-  }
+  if is_alike and is_at_corner { @same_orientation_gives_pose(placed, pose) }
 }
 
 proof fn Shape.orienting_keeps_range(self, pose: Pose, corner: Point) {

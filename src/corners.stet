@@ -45,7 +45,7 @@ fn Shape.poses_at(self, turned: Orientation<Label, Mark>, corners: [Point]) -> L
       @moves_onto(placed, pose)
         == (placed.oriented(Turn.identity()) == turned.shape and placed.corner() == corner)
     } by {
-      @orientation_and_corner_decide(placed, pose, corner)
+      @orientation_and_corner_decide(placed, pose)
     }
 
     poses.push(pose)
