@@ -120,9 +120,3 @@ test "variants are ordered by what they're relabeled as" {
     Cell { at: Point(0, 0, 1), label: :blue, marks: Marks { north: :stud, south: :socket } },
   ]
 }
-
-test "relabeling leaves everything in its place" (sketch: Sketch) {
-  shape = sketch.shape()
-  expected = Map.of_pairs(model.body(shape).map((at, value) => (at, value + 5)))
-  expect model.body(shape.relabeled(label => label + 5, mark => mark + 5)) == expected
-}

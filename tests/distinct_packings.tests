@@ -2,7 +2,7 @@ import orientations {
   Cell, Marks, Moves, Point, Shape, Turn, cubes, cubes_with_mirrors, max_distance, origin, squares,
   squares_with_mirrors,
 }
-import ./puzzles {
+import ./helpers {
   any_cell, any_face, box, drawn, labeled, pentominoes, plain, plugs_meet, soma_pieces, stud,
   stud_and_socket, stud_then_socket, three_dominoes,
 }

@@ -3,7 +3,7 @@ import graph
 import orientations { Point, Pose, squares, squares_with_mirrors }
 import random
 import tasks
-import ./puzzles { any_cell, any_face, box, drawn, labeled, shifted, two_rooms }
+import ./helpers { any_cell, any_face, box, drawn, labeled, shifted, two_rooms }
 import ./samples { Sample }
 
 // Expects the first packing and the first distinct one, or that there are none, within two seconds

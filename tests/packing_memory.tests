@@ -4,7 +4,7 @@ import orientations {
 }
 import sim
 import tasks
-import ./puzzles { box }
+import ./helpers { box }
 import ./samples { Sample, Sketch }
 
 type Tile = Shape<Text, Text>

@@ -4,7 +4,7 @@ import orientations {
 }
 import random
 import ./model
-import ./puzzles { CellTest, box }
+import ./helpers { CellTest, box }
 import ./samples { MovesSketch, Sample }
 
 // Between them, these read every field of both sides, and some treat the two sides differently.

@@ -1,5 +1,5 @@
 import orientations { Point, cubes, max_distance, origin, squares, squares_with_mirrors }
-import ./puzzles {
+import ./helpers {
   any_cell, any_face, box, checkered, drawn, labeled, pentominoes, plain, plugs_meet, shifted,
   soma_pieces, stud, stud_and_socket, stud_then_socket, three_dominoes, two_rooms,
 }

@@ -1,6 +1,6 @@
 import orientations { Point, cubes, max_distance, origin, squares, squares_with_mirrors }
 import ./model
-import ./puzzles { CellTest, any_cell, box, checkered, drawn, labeled, pentominoes, plain }
+import ./helpers { CellTest, any_cell, box, checkered, drawn, labeled, pentominoes, plain }
 import ./samples { MovesSketch, Sample, Sketch }
 
 test "the pentominoes have 2,056 positions in a 6 by 10 tray" {

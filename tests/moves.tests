@@ -1,3 +1,7 @@
+import orientations {
+  LeavesPlane, Moves, Turn, cubes, cubes_with_mirrors, squares, squares_with_mirrors,
+}
+
 expect cubes.turns.size == 24 and cubes_with_mirrors.turns.size == 48
 expect squares.turns.size == 4 and squares_with_mirrors.turns.size == 8
 
@@ -46,7 +50,6 @@ test "one generator allows just its own repeats" {
 }
 
 test "a refusal names the turn that would stand squares on edge" {
-  expect Moves.generated_by(:squares, [Turn.about(:z), Turn.about(:y)]) fails LeavesPlane {
-    turn: Turn { to_east: :up, to_north: :north, to_up: :west },
-  }
+  expect Moves.generated_by(:squares, [Turn.about(:z), Turn.about(:y)]) fails LeavesPlane { turn }
+    and "{turn}" == "(z, y, -x)"
 }

@@ -1,3 +1,5 @@
+import orientations { Axis, Point, Turn }
+
 // No two turns take this point to the same place.
 const probe = Point(1, 2, 3)
 

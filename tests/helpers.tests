@@ -1,4 +1,4 @@
-// Containers, pieces, cell tests and face tests, for trying positions and packings.
+// The shapes, cell tests and face tests that several files of tests share.
 import orientations { Cell, Marks, Point, Pose, Side, origin }
 import ./samples { Sample }
 
