@@ -1,4 +1,5 @@
 import orientations { Cell, Contact, Face, Marks, Moves, Point, Shape, Side, Turn, origin }
+import ./helpers { socket, stud, stud_then_socket }
 import ./model
 import ./samples { Sample, Sketch }
 
@@ -37,13 +38,6 @@ test "contacts and overlaps agree with the model" (first: Sketch, second: Sketch
   expect ours.overlaps(theirs) == model.overlaps(model.body(ours), model.body(theirs))
 }
 
-const stud = 1
-const socket = 2
-
-fn is_on_top(ours: Side<Int, Int>, theirs: Side<Int, Int>) -> Bool {
-  ours.mark == stud and theirs.mark == socket
-}
-
 // The counts come from how two rectangles overlap. Side by side, that's in one of 3 widths and 7
 // lengths, and crosswise in one of 5 and 5.
 test "contacts count the studs that hold two 2x4 bricks together" {
@@ -53,7 +47,7 @@ test "contacts count the studs that hold two 2x4 bricks together" {
     marks: Marks { up: stud, down: socket },
   }))
 
-  poses = brick.placements(brick, Moves.generated_by(:cubes, [Turn.about(:z)]), is_on_top)
+  poses = brick.placements(brick, Moves.generated_by(:cubes, [Turn.about(:z)]), stud_then_socket)
   studs = poses.map(pose => brick.contacts(brick.moved(pose)).size)
   expect [1, 2, 3, 4, 6, 8].map(n => studs.count(each => each == n)) == [8, 18, 4, 13, 2, 1]
   expect studs.count(each => each >= 2) == 38

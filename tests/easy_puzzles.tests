@@ -51,9 +51,12 @@ test "15 dominoes and two large squares, in any order" {
   expect_answer(any_way_round(box(6, 8)), in_any_order(pieces), has_packing: true)
 }
 
+fn kit_for_13_by_9() -> List<Sample> {
+  List.filled(21, box(1, 1)) + List.filled(14, box(2, 2)) + List.filled(5, box(2, 4))
+}
+
 test "a kit of three sizes, in any order" {
-  pieces = List.filled(21, box(1, 1)) + List.filled(14, box(2, 2)) + List.filled(5, box(2, 4))
-  expect_answer(any_way_round(box(13, 9)), in_any_order(pieces), has_packing: true)
+  expect_answer(any_way_round(box(13, 9)), in_any_order(kit_for_13_by_9()), has_packing: true)
 }
 
 // Fills a tray with bricks of a few sizes, and single squares where none of those fits.
@@ -174,13 +177,7 @@ test "a small part is ruled out even if each piece has its own label" {
 
 // In these, it's a scout that finds the first packing, and goes on to the rest.
 test "a limit gives the start of the list, whichever search found it" {
-  (tray, pieces) = each(
-    (two_rooms(7), List.filled(51, box(2, 1))),
-    (
-      box(13, 9),
-      List.filled(21, box(1, 1)) + List.filled(14, box(2, 2)) + List.filled(5, box(2, 4)),
-    ),
-  )
+  (tray, pieces) = each((two_rooms(7), List.filled(51, box(2, 1))), (box(13, 9), kit_for_13_by_9()))
 
   many = tray.packings(pieces, squares, any_cell, any_face, limit: 30)
   distinct = tray.distinct_packings(pieces, squares, squares, any_cell, any_face, limit: 10)

@@ -93,3 +93,30 @@ pub fn CellTest.passes(self, ours: Cell<Int, Int>, theirs: Cell<Int, Int>) -> Bo
     :by_position => theirs.at.x != 1 or ours.at.y != 0
   }
 }
+
+// Between them, these read every field of both sides, and some treat the two sides differently. A
+// packing asks both ways round, so it needs the ones that refuse less.
+pub type FaceTest =
+  | anything
+  | nothing
+  | same_marks
+  | rising_labels
+  | rising_to_north
+  | marked_or_east
+  | blank_or_east
+  | in_one_quarter
+  | outside_one_spot
+
+pub fn FaceTest.passes(self, ours: Side<Int, Int>, theirs: Side<Int, Int>) -> Bool {
+  match self {
+    :anything => true
+    :nothing => false
+    :same_marks => ours.mark == theirs.mark
+    :rising_labels => ours.label <= theirs.label
+    :rising_to_north => ours.label <= theirs.label or ours.face != :north
+    :marked_or_east => theirs.mark is not none or ours.face == :east
+    :blank_or_east => theirs.mark is none or ours.face == :east
+    :in_one_quarter => theirs.at.x >= 0 and ours.at.y <= 0 and theirs.face != :north
+    :outside_one_spot => theirs.at.x != 1 or ours.at.y != 0 or theirs.face == :west
+  }
+}

@@ -1,25 +1,11 @@
 // Compares the packings of small puzzles with the model's.
 import orientations {
-  Cell, Grid, Marks, Moves, Point, Pose, Side, squares_with_mirrors, cubes_with_mirrors,
+  Cell, Grid, Marks, Moves, Point, Pose, squares_with_mirrors, cubes_with_mirrors,
 }
 import random
 import ./model
-import ./helpers { CellTest, box }
+import ./helpers { CellTest, FaceTest, box }
 import ./samples { MovesSketch, Sample }
-
-// Between them, these read every field of both sides, and some treat the two sides differently.
-type FaceTest = anything | nothing | same_marks | rising_labels | marked_or_east | by_position
-
-fn FaceTest.passes(self, ours: Side<Int, Int>, theirs: Side<Int, Int>) -> Bool {
-  match self {
-    :anything => true
-    :nothing => false
-    :same_marks => ours.mark == theirs.mark
-    :rising_labels => ours.label <= theirs.label or ours.face != :north
-    :marked_or_east => theirs.mark is none or ours.face == :east
-    :by_position => theirs.at.x != 1 or ours.at.y != 0 or theirs.face == :west
-  }
-}
 
 data Case {
   container: Sample,
@@ -32,7 +18,8 @@ data Case {
 // Unrelated shapes seldom pack, so the pieces are cut from the container, and then turned and
 // moved. Most cells are plain, so that symmetries and identical pieces are common.
 fn Case.new(seed: u64, moves: Moves, grid: Grid, cells: CellTest, faces: FaceTest) -> Case {
-  var rng = random.new(seed)
+  // Each face test gets puzzles of its own.
+  var rng = random.new(seed +% u64(Int(faces)) *% 1_000_003)
   whole = if grid == :cubes and rng.below(2) == 0 {
     box(2, 2, 2)
   } else {
@@ -107,11 +94,10 @@ test "packings agree with the model" (
   seed: u64,
   allowed: MovesSketch,
   cells: CellTest,
-  faces: FaceTest,
   limit: Limit,
 ) {
   moves = allowed.moves()
-  case = Case.new(seed, moves, moves.grid, cells, faces)
+  case = Case.new(seed, moves, moves.grid, cells, each(FaceTest.all))
   found = case.packings()
   expect found.all(poses => poses.all(pose => moves.turns.has(pose.turn)))
   expect found.map(poses => model.picture(case.placed(poses))).sorted()
@@ -124,12 +110,11 @@ test "the distinct packings are the first of each of the model's families" (
   allowed: MovesSketch,
   comparing: MovesSketch,
   cells: CellTest,
-  faces: FaceTest,
   limit: Limit,
 ) {
   (moves, compared_by) = (allowed.moves(), comparing.moves())
   grid = if compared_by.grid == :squares { compared_by.grid } else { moves.grid }
-  case = Case.new(seed, moves, grid, cells, faces)
+  case = Case.new(seed, moves, grid, cells, each(FaceTest.all))
 
   var expected = List<List<Pose>>(), seen = Set<model.Picture>()
   for poses in case.packings() {

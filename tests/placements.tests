@@ -1,17 +1,14 @@
 import orientations {
-  Cell, Marks, Moves, Point, Pose, Shape, Side, Turn, cubes, max_distance, origin, squares,
+  Cell, Marks, Moves, Point, Pose, Shape, Turn, cubes, max_distance, origin, squares,
 }
+import ./helpers { FaceTest, any_face, plain }
 import ./model
 import ./samples { MovesSketch, Sample, Sketch }
 
-fn plain(points: [Point]) -> Sample { Sample.filled(points, 0) }
-
-fn always_fits(_ours: Side<Int, Int>, _theirs: Side<Int, Int>) -> Bool { true }
-
 test "a cube has six neighbors, and a square has four" {
   one = plain([origin])
-  expect one.placements(one, cubes, always_fits).size == 6
-  expect one.placements(one, squares, always_fits).size == 4
+  expect one.placements(one, cubes, any_face).size == 6
+  expect one.placements(one, squares, any_face).size == 4
 }
 
 type Plug = stud | socket
@@ -37,43 +34,43 @@ test "one bad contact rules out a placement, whichever is seen first" {
 
 test "a piece can be placed in a sealed hollow" {
   ring = plain([Point(1, 0), Point(-1, 0), Point(0, 1), Point(0, -1)])
-  expect ring.placements(plain([origin]), squares, always_fits).count(pose => pose == Pose {}) == 1
+  expect ring.placements(plain([origin]), squares, any_face).count(pose => pose == Pose {}) == 1
 }
 
 test "a tile that's turned over stays in the plane" {
   tile = Sample.new([Cell { at: origin, label: 0, marks: Marks { up: 1 } }])
-  poses = tile.placements(tile, Moves.generated_by(:squares, [Turn.about(:x, 2)]), always_fits)
+  poses = tile.placements(tile, Moves.generated_by(:squares, [Turn.about(:x, 2)]), any_face)
   expect poses.size == 8 and poses.all(pose => pose.shift.z == 0)
 }
 
 test "nothing touches a shape that has no cells" {
-  expect plain([]).placements(plain([origin]), cubes, always_fits).is_empty()
-  expect plain([origin]).placements(plain([]), cubes, always_fits).is_empty()
+  expect plain([]).placements(plain([origin]), cubes, any_face).is_empty()
+  expect plain([origin]).placements(plain([]), cubes, any_face).is_empty()
 }
 
 test "squares outside the plane are refused" {
   (flat, raised) = (plain([origin]), plain([origin, Point(0, 0, each(-1, 1))]))
-  expect flat.placements(raised, squares, always_fits) fails :not_flat
-  expect raised.placements(flat, squares, always_fits) fails :not_flat
+  expect flat.placements(raised, squares, any_face) fails :not_flat
+  expect raised.placements(flat, squares, any_face) fails :not_flat
 }
 
 test "the space between cells costs nothing, and the edge of the range is reported" {
   (one, turn) = (plain([origin]), each(cubes.turns))
   expect plain([origin, turn.point(Point(max_distance - 1, 0))])
-      .placements(one, cubes, always_fits).size
+      .placements(one, cubes, any_face).size
     == 12
   expect plain([turn.point(Point(max_distance, 0))])
-    .placements(one, cubes, always_fits) fails :out_of_range
+    .placements(one, cubes, any_face) fails :out_of_range
   expect one.placements(
     plain([origin, turn.point(Point(max_distance, 0))]),
     cubes,
-    always_fits,
+    any_face,
   ) fails :out_of_range
 }
 
 test "thousands of placements in one orientation are all listed" {
   plate = plain(List.filled_by(60 * 60, i => Point(i / 60, i % 60)))
-  poses = plate.placements(plain([origin]), cubes, always_fits)
+  poses = plate.placements(plain([origin]), cubes, any_face)
   expect poses.size == 2 * 60 * 60 + 4 * 60 and Set.of(poses).size == poses.size
 }
 
@@ -89,29 +86,14 @@ test "a piece can be brought from one end of the range to the other" {
   turn = each(cubes.turns)
   fixed = plain([turn.point(Point(max_distance - 2, 0))])
   domino = plain([Point(-max_distance, -max_distance), Point(1 - max_distance, -max_distance)])
-  poses = fixed.placements(domino, cubes, always_fits)
+  poses = fixed.placements(domino, cubes, any_face)
   expect poses.size == 30 and poses.all(pose => fixed.contacts(domino.moved(pose)).size == 1)
 }
 
-// Between them, these read every field of both sides, and some treat the two sides differently.
-type FaceTest = anything | same_marks | rising_labels | marked_piece | by_position
-
-fn FaceTest.passes(self, ours: Side<Int, Int>, theirs: Side<Int, Int>) -> Bool {
-  match self {
-    :anything => true
-    :same_marks => ours.mark == theirs.mark
-    :rising_labels => ours.label <= theirs.label
-    :marked_piece => theirs.mark is not none or ours.face == :east
-    :by_position => theirs.at.x >= 0 and ours.at.y <= 0 and theirs.face != :north
-  }
-}
-
-test "placements agree with the model" (
-  first: Sketch,
-  second: Sketch,
-  allowed: MovesSketch,
-  face_test: FaceTest,
-) {
+// Each face test gets shapes of its own.
+test "placements agree with the model" (cases: [(Sketch, Sketch, MovesSketch); 9]) {
+  face_test = each(FaceTest.all)
+  (first, second, allowed) = cases[Int(face_test)]
   moves = allowed.moves()
   (fixed, piece) = (first.shape(moves.grid), second.shape(moves.grid))
   poses = fixed.placements(piece, moves, (ours, theirs) => face_test.passes(ours, theirs))
