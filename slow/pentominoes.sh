@@ -7,5 +7,5 @@ cd "$(dirname "$0")/.."
 folder=$(mktemp -d)
 trap 'rm -rf "$folder"' EXIT
 
-stet build test/puzzles.stet -o "$folder/puzzles"
-"$folder/puzzles" slow
+stet build slow/pentominoes.stet -o "$folder/pentominoes"
+"$folder/pentominoes"

@@ -1,16 +1,9 @@
 // Runs the package at the sizes that README.md gives. The generated tests only reach a few cells.
 import orientations { Bounds, Cell, Marks, Point, Pose, Shape, Turn, cubes, squares }
 import random
+import ./support/checks { check, rectangle, timed }
 
 type Block = Shape<Int, Int>
-data Wrong { what: Text }
-
-fn check(what: Str, holds: Bool) {
-  if not holds {
-    Log.line("wrong: {what}")
-    fail Wrong { what }
-  }
-}
 
 // Each cell has its own label, so a block has no symmetry. Its low corner has the least.
 fn block(side: Int) -> Block {
@@ -48,17 +41,11 @@ fn check_placements() {
   check("the repeated placements", Set.of(poses).size == poses.size)
 }
 
-fn plate(width: Size, depth: Size) -> Block {
-  Block.filled(List.filled_by(width * depth, i => Point(i / depth, i % depth)), 0)
-}
-
 fn check_positions() {
-  piece = plate(1000, 1000)
+  piece: Block = rectangle(1000, 1000, 0)
   for (width, depth, expected) in [(1000, 1000, 1), (1001, 1000, 2), (999, 1002, 0)] {
-    tray = plate(width, depth)
-    start = Clock.monotonic()
-    found = tray.positions(piece, squares, (_, _) => true)
-    took = Clock.monotonic() - start
+    tray: Block = rectangle(width, depth, 0)
+    (found, took) = timed(() => tray.positions(piece, squares, (_, _) => true))
     check("{found.size} positions in {width} by {depth}", found.size == expected)
     check("the positions in {width} by {depth} took {took}", took < 10s)
   }
@@ -68,10 +55,8 @@ fn check_positions() {
 fn large_tile(edit rng: random.Rng) -> Block {
   is_filled = List.filled_by(16, i => i == 0 or rng.below(4) > 0)
   (width, depth) = [(125, 125), (25, 625), (625, 25)][rng.below(3)]
-  Block.new(
-    plate(4 * width, 4 * depth).cells
-      .filter(cell => is_filled[cell.at.x / width * 4 + cell.at.y / depth])
-  )
+  whole: Block = rectangle(4 * width, 4 * depth, 0)
+  Block.new(whole.cells.filter(cell => is_filled[cell.at.x / width * 4 + cell.at.y / depth]))
 }
 
 // `orientations` only sorts the cells for each turn, so it shows how fast this machine is.
@@ -81,11 +66,8 @@ fn check_positions_of_any_form() {
     piece = large_tile(edit rng)
     stray_cells = List.filled(rng.below(2), Point(-900, 9000))
     tray = piece.joined(Block.filled(stray_cells, 0))
-    start = Clock.monotonic()
-    _ = piece.orientations(squares)
-    sorting = Clock.monotonic() - start
-    found = tray.positions(piece, squares, (_, _) => true)
-    took = Clock.monotonic() - start - sorting
+    (_, sorting) = timed(() => piece.orientations(squares).size)
+    (found, took) = timed(() => tray.positions(piece, squares, (_, _) => true))
     check("{found.size} positions in its own outline", found.size == 1)
     check("the positions took {took}, and the orientations {sorting}", took < 20 * sorting)
   }
