@@ -7,7 +7,7 @@ spec fn Images.is_for(self, puzzle: Puzzle<Label, Mark>) -> Bool {
   puzzle.has_no_repeats()
     and @stand_ins.are_for(puzzle.kinds)
     and @stand_ins.has_positions_of(puzzle)
-    and (every i, entry in @by_place.entry_list() { entry.value == i })
+    and @has_ids_in_order()
     and every number: Size {
       every symmetry: Pose {
         if @by_position.get((number, symmetry)) is some(id) {
@@ -17,6 +17,10 @@ spec fn Images.is_for(self, puzzle: Puzzle<Label, Mark>) -> Bool {
         }
       }
     }
+}
+
+spec fn Images.has_ids_in_order(self) -> Bool {
+  every i, entry in @by_place.entry_list() { entry.value == i }
 }
 
 spec fn Images.has_id(
@@ -105,6 +109,30 @@ spec fn Images.has_key(self, key: [Size], solution: [Size], symmetry: Pose) -> B
     }
 }
 
+// An id is given to just one orientation and corner.
+proof fn Images.id_decides_shape(
+  self,
+  a: Shape<Label, Mark>,
+  b: Shape<Label, Mark>,
+  id: Size,
+  kinds: [Shape<Label, Mark>],
+) {
+  require @has_ids_in_order(), @has_id(a, id, kinds), @has_id(b, id, kinds)
+  claim a == b
+
+  prove every place: (TurnedKind, Point) {
+    if @by_place.get(place) == id {
+      id < @by_place.size and @by_place.entry_list()[id].key == place
+    }
+  }
+
+  prove a.oriented(Turn.identity()) == b.oriented(Turn.identity()) and a.corner() == b.corner()
+
+  a.orientation_and_corner_decide(b, Pose {})
+  a.stays_put()
+  a.pose_decides_result(a, b, Pose {})
+}
+
 proof fn Images.ids_decide(
   self,
   puzzle: Puzzle<Label, Mark>,
@@ -122,12 +150,8 @@ proof fn Images.ids_decide(
   claim if is_same_id { ours == theirs }
   claim if ours == theirs and @stand_ins.by_shape.has(ours.oriented(Turn.identity())) { is_same_id }
 
-  if is_same_id {
-    prove ours.oriented(Turn.identity()) == theirs.oriented(Turn.identity())
-      and ours.corner() == theirs.corner()
-    ours.orientation_and_corner_decide(theirs, Pose {})
-    ours.stays_put()
-    ours.pose_decides_result(ours, theirs, Pose {})
+  if is_same_id and @by_position.get((a, pose_a)) is some(id) {
+    @id_decides_shape(ours, theirs, id, puzzle.kinds)
   }
 }
 
