@@ -120,16 +120,10 @@ proof fn Images.id_decides_shape(
   require @has_ids_in_order(), @has_id(a, id, kinds), @has_id(b, id, kinds)
   claim a == b
 
-  prove every place: (TurnedKind, Point) {
-    if @by_place.get(place) == id {
-      id < @by_place.size and @by_place.entry_list()[id].key == place
-    }
-  }
-
+  // No two entries of `by_place` have one id, so both shapes have the same entry.
   prove a.oriented(Turn.identity()) == b.oriented(Turn.identity()) and a.corner() == b.corner()
 
   a.orientation_and_corner_decide(b, Pose {})
-  a.stays_put()
   a.pose_decides_result(a, b, Pose {})
 }
 
