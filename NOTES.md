@@ -20,7 +20,6 @@
 - A positive quarter turn is counterclockwise as seen from the positive end of its axis, and the axes are right-handed.
 - `squares_with_mirrors` keeps a square's top on top. To turn tiles over, generate the moves from `Turn.about(:z)` and `Turn.about(:x, 2)`.
 - Squares can't be stacked, so tiles that stack are cubes. `Moves.generated_by` refuses a turn that would stand squares on edge. Only `placements`, `positions` and the lists of packings refuse squares that aren't at z = 0, and that comes before any other answer, even with a limit of zero, no pieces or too many. The other calls accept any shape with any `Moves`, and shift it along z too.
-- A shape needn't be in one piece, or have any cells. One with no cells has one orientation, one symmetry for each turn, and no placements or positions. So a list of pieces that has one has no packings.
+- A shape needn't be in one piece, or have any cells. One with no cells has one orientation, and no placements or positions. So a list of pieces that has one has no packings.
 - The fixed shape's symmetries don't make two placements the same, so the six sides of a plain cube are six placements.
-- If a placement that fits would be out of range, `placements` fails as a whole, and doesn't just leave that one out. One that doesn't fit can't make it fail.
 - The face test and the cell test may be asked the same question more than once, and about a pose or a contact that's in no answer, such as one that overlaps or sticks out of the container.
